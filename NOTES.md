@@ -1,0 +1,16 @@
+# Notes
+
+## Open questions about the spec
+- **How much history is "enough"?** The spec doesn't say, and it depends on the machine's cycle. So it's a setting, `warm_up`, and by default a stretch needs four stretch lengths of readings before it.
+- **Is a nearly flat stretch flat?** Here it isn't: only equal readings are flat. Removing scale makes an idle sensor's noise look like a shape, so an owner may want a noise floor as a setting.
+- **Should a score change when its precedent leaves the history?** Here it doesn't. A score says how new a stretch was when it arrived.
+- **What about a missing reading?** A NaN or an infinity is refused, and takes no position. The readings on either side of it become neighbors.
+
+## Rules that must always hold
+1. A stretch is never matched with one that overlaps it or comes later.
+2. A score is the distance that direct comparison gives to the closest earlier stretch in the history, within rounding, whatever the readings' level and scale, and however long the stream has run.
+3. Two flat stretches are 0 apart, and a flat one is the square root of the length from any other.
+4. The listed oddities never overlap, and no odder stretch is left out unless it overlaps a listed one.
+5. Nothing is scored or listed before enough history exists.
+6. Memory is bounded by the history, however many readings go in.
+7. A reading that's refused changes nothing.
