@@ -1,0 +1,39 @@
+fn between(a: [F64], b: [F64]) -> F64 {
+  distance(
+    Stretch { readings: a, scaling: Scaling.of(a) },
+    Stretch { readings: b, scaling: Scaling.of(b) },
+  )
+}
+
+test "distances that were worked out by hand" {
+  expect between([1.0, 2.0, 4.0], [1.0, 2.0, 4.0]) == 0.0
+  expect between([1.0, 2.0, 4.0], [-1.0, -2.0, -4.0]).is_near(2.0, 1e-15)
+
+  // The correlations are 0 and 0.5.
+  expect between([1.0, 2.0, 3.0], [0.0, 1.0, 0.0]).is_near(F64(2).sqrt(), 1e-15)
+  expect between([1.0, 2.0, 3.0], [1.0, 3.0, 2.0]).is_near(1.0, 1e-15)
+}
+
+test "a flat stretch is 0 from another, and 1 from any shape" {
+  level = each(0.0, 0.1, -7.0, 5e-324, F64.max_value())
+  expect between([level; 3], [3.0; 3]) == 0.0
+  expect between([level; 3], [1.0, 5.0, 2.0]) == 1.0
+  expect between([1.0, 5.0, 2.0], [level; 3]) == 1.0
+}
+
+test "the smallest movement is a shape" {
+  level = each(0.0, 0.1, -1e15, 1e300)
+  bump = [level, level.nextafter(F64.infinity()), level]
+  expect between(bump, [0.0, 1.0, 0.0]) < 1e-15
+}
+
+test "level and scale make no difference" (steps: [i8; 7]) {
+  readings = steps.map(step => F64(step))
+  level = each(0.0, -1000.0, 4e15)
+  exponent = each(-1074, -600, 0, 600, 970)
+  expect between(readings, readings.map(x => (x + level).ldexp(exponent))) < 1e-15
+}
+
+test "readings may span the whole range of floats" {
+  expect between([F64.max_value(), -F64.max_value(), 5e-324], [1.0, -1.0, 0.0]) < 1e-15
+}
