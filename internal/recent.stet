@@ -1,0 +1,19 @@
+// Keeps the latest items of a stream in one slice, which a vector loop can run over.
+
+// Old items are dropped in bulk once they fill half of the list, so a push takes constant time on
+// average.
+pub type Recent<T: Owned> { pub readonly capacity: Int, kept: List<T> } where capacity > 0
+
+pub fn Recent.new(capacity: Int) -> Recent<T> {
+  require capacity > 0
+
+  Recent { capacity, kept: [] }
+}
+
+// At most `capacity` items, oldest first.
+pub fn Recent.items(self) -> [T] { @kept.last_items(@capacity) }
+
+pub fn Recent.push(edit self, take item: T) {
+  if @kept.size - @capacity >= @capacity { @kept.remove_range(0, @kept.size - @capacity) }
+  @kept.push(item)
+}
