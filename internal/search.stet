@@ -1,13 +1,13 @@
 // Keeps the history, and finds the earlier stretch that's closest to the newest one.
 
+import ./products { Products, Slide }
 import ./recent { Recent }
 import ./shape { Scaling, Stretch }
 
 // Distances that differ by less than this count as a tie.
 const tie = 1e-9
 
-// A stretch's index is that of its first reading in `readings`.
-pub type Search { length: Int, readings: Recent<F64>, scalings: Recent<Scaling> }
+pub type Search { stretches: Stretches, products: Products }
 
 // The lag is how many readings before the newest stretch this one starts.
 pub data Nearest { lag: Int, distance: F64 }
@@ -15,34 +15,63 @@ pub data Nearest { lag: Int, distance: F64 }
 pub fn Search.new(length: Int, history: Int) -> Search {
   require 2 <= length <= history / 2
 
-  Search { length, readings: Recent.new(history), scalings: Recent.new(history - length + 1) }
+  capacity = history - length + 1
+  Search {
+    stretches: Stretches { length, readings: Recent.new(history), scalings: Recent.new(capacity) },
+    products: Products.new(length, capacity),
+  }
 }
 
 // The reading has to be finite.
 pub fn Search.push(edit self, reading: F64) {
-  @readings.push(reading)
-  if @readings.items().size < @length { return }
-  @scalings.push(Scaling.of(@readings.items().last_items(@length)))
+  @stretches.push(reading)
+  newest = @stretches.newest()
+  if newest < 0 { return }
+
+  // The very first stretch has none before it, but no product is ever slid onto it.
+  slide = Slide.between(@stretches.at(max(0, newest - 1)), @stretches.at(newest))
+  @products.advance(slide, index => @stretches.distance_to(index))
 }
 
 // Looks among the stretches that end before the newest one starts, and gives a tie to the latest.
+//
+// The running products only rule candidates out. Those that they can't tell apart are compared
+// directly, since a product near 1 has too few digits left to give a small distance.
 pub fn Search.nearest(self) -> Nearest {
-  require @readings.items().size >= 2 * @length
+  require @stretches.newest() >= @stretches.length
 
-  newest = @newest_index()
-  var best = Nearest { lag: @length, distance: F64.infinity() }
-  for index in reverse 0..newest - @length + 1 {
-    distance = shape.distance(@stretch(newest), @stretch(index))
-    if distance < best.distance - tie { best = Nearest { lag: newest - index, distance } }
+  newest = @stretches.newest()
+  var best = Nearest { lag: @stretches.length, distance: F64.infinity() }
+  var end = newest - @stretches.length + 1, bar = @products.bar_for_closest()
+  while best.distance > tie {
+    index = @products.contender_before(end, bar) else break
+    distance = @stretches.distance_to(index)
+    if distance < best.distance - tie {
+      best = Nearest { lag: newest - index, distance }
+      bar = max(bar, @products.bar_for(distance - tie))
+    }
+
+    end = index
   }
 
   best
 }
 
-pub fn Search.is_newest_flat(self) -> Bool { @stretch(@newest_index()).scaling.is_flat() }
+pub fn Search.is_newest_flat(self) -> Bool { @stretches.at(@stretches.newest()).scaling.is_flat() }
 
-fn Search.newest_index(self) -> Int { @readings.items().size - @length }
+// A stretch's index is that of its first reading in `readings`.
+type Stretches { length: Int, readings: Recent<F64>, scalings: Recent<Scaling> }
 
-fn Search.stretch(self, index: Int) -> Stretch {
+fn Stretches.push(edit self, reading: F64) {
+  @readings.push(reading)
+  if @newest() >= 0 { @scalings.push(Scaling.of(@readings.items()[@newest()..])) }
+}
+
+// This is negative until there's a whole stretch.
+fn Stretches.newest(self) -> Int { @readings.items().size - @length }
+
+fn Stretches.at(self, index: Int) -> Stretch {
   Stretch { readings: @readings.items()[index..index + @length], scaling: @scalings.items()[index] }
 }
+
+fn Stretches.distance_to(self, index: Int) -> F64 { shape.distance(@at(@newest()), @at(index)) }

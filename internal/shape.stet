@@ -46,6 +46,12 @@ pub inline fn Scaling.apply(self, reading: F64) -> F64 {
   (reading * @prescale - @center - @residue) * @gain
 }
 
+// How many times more this magnifies the readings than `other` does, or 0 if either is flat.
+pub fn Scaling.gain_over(self, other: Scaling) -> F64 {
+  if @is_flat() or other.is_flat() { return 0.0 }
+  (@gain / other.gain) * (@prescale / other.prescale)
+}
+
 pub data Stretch { readings: [F64], scaling: Scaling }
 
 // The Euclidean distance between two shapes, from 0 if they're the same to 2 if they're opposite.

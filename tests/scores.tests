@@ -1,5 +1,6 @@
 import oddest { Match, NotFinite, Profile }
 import ./model { check_scores }
+import ./signals { Signal }
 
 fn last_match(length: Int, history: Int, readings: [F64]) -> Match? {
   var profile = Profile.new(length, history, length), last: Match? = none
@@ -83,4 +84,18 @@ test "scores agree with the model on any finite floats" (
   spare: Spare,
 ) {
   check_scores(values.filter(value => value.is_finite()), length, 2 * length + spare)
+}
+
+test "scores agree with the model on hard streams" (signal: Signal, seed: Int, length: Length) {
+  check_scores(signals.generate(signal, 150, seed), length, 60)
+}
+
+test "scores agree with the model over several blocks of candidates" {
+  set_time_limit(120s)
+  check_scores(signals.generate(each(Signal.all), 1400, 1), 19, 600, from: 1300)
+}
+
+test "scores haven't drifted after a long stream" {
+  set_time_limit(120s)
+  check_scores(signals.generate(each(Signal.all), 70_000, 2), 5, 24, from: 69_800)
 }

@@ -1,0 +1,183 @@
+// Running dot products between the newest stretch's shape and that of each candidate, which is any
+// stretch in the history that ends before the newest one starts.
+//
+// When a reading arrives, each pair of stretches slides along by one. So its dot product loses a
+// term, is rescaled and gains a term, whatever the length. That would carry rounding errors forward
+// forever, and magnify them when a spike leaves a stretch. So each product has an estimate of its
+// error beside it, and is worked out afresh when that gets too large.
+//
+// What's stored is the pair's likeness, 1 - distance^2 / 2. That's the dot product itself, plus a
+// half for each of the two that's flat.
+
+import ./recent { Recent }
+import ./shape { Stretch }
+
+// Errors are counted in units of the most that one slide adds, apart from rescaling.
+const error_limit = 65536.0
+
+// Candidates are handled in blocks, so that a search can skip those with no good candidate.
+const block_size = 256
+const lanes = 8
+
+// How a stretch differs from the one that starts a reading before it.
+pub type Slide {
+  // The first item of the earlier shape and the last of this one, weighted to allow for the change
+  // of mean. Each is from -1 to 1.
+  leaving: F64,
+  entering: F64,
+  // This rescales the readings that the two share. It can overflow, which forces a fresh product.
+  carry: F64,
+  flat_bonus: F64,
+}
+
+pub fn Slide.between(earlier: Stretch, later: Stretch) -> Slide {
+  require earlier.readings.size == later.readings.size, later.readings.size >= 2
+
+  length = later.readings.size
+  weight = (F64(length) / F64(length - 1)).sqrt()
+  Slide {
+    leaving: weight * earlier.scaling.apply(earlier.readings[0]),
+    entering: weight * later.scaling.apply(later.readings[length - 1]),
+    carry: later.scaling.gain_over(earlier.scaling),
+    flat_bonus: if later.scaling.is_flat() { 0.5 } else { 0.0 },
+  }
+}
+
+pub type Products {
+  length: Int,
+  // Every stretch's Slide, oldest first, as columns for the vector loop.
+  leaving: Recent<F64>,
+  entering: Recent<F64>,
+  carry: Recent<F64>,
+  flat_bonus: Recent<F64>,
+  // These have an item for each candidate, oldest first.
+  likeness: List<F64> = [],
+  errors: List<F64> = [],
+  // The highest likeness in each block.
+  peaks: List<F64> = [],
+}
+
+// The capacity is the number of stretches in a full history.
+pub fn Products.new(length: Int, capacity: Int) -> Products {
+  require 2 <= length < capacity
+
+  Products {
+    length,
+    leaving: Recent.new(capacity),
+    entering: Recent.new(capacity),
+    carry: Recent.new(capacity),
+    flat_bonus: Recent.new(capacity),
+  }
+}
+
+// Moves on to a new stretch. `distance_to` compares it directly with the candidate at an index.
+pub fn Products.advance(edit self, newest: Slide, distance_to: pure fn(Int) -> F64) {
+  @leaving.push(newest.leaving)
+  @entering.push(newest.entering)
+  @carry.push(newest.carry)
+  @flat_bonus.push(newest.flat_bonus)
+
+  // Until the history is full, the oldest stretch makes a new pair, with no product to slide.
+  candidates = max(0, @carry.items().size - @length)
+  if @likeness.size < candidates {
+    @likeness.insert(0, 0.0)
+    @errors.insert(0, F64.nan())
+  }
+
+  @peaks.clear()
+  for from in 0..candidates by block_size {
+    to = min(from + block_size, candidates)
+    earlier = Slides {
+      leaving: @leaving.items()[from..to],
+      entering: @entering.items()[from..to],
+      carry: @carry.items()[from..to],
+      flat_bonus: @flat_bonus.items()[from..to],
+    }
+
+    if not slide(edit @likeness[from..to], edit @errors[from..to], newest, earlier) {
+      for index in from..to {
+        if is_trusted(@errors[index]) { continue }
+        @likeness[index] = likeness_at(distance_to(index))
+        @errors[index] = F64(@length).sqrt()
+      }
+    }
+
+    @peaks.push(highest(@likeness[from..to]))
+  }
+}
+
+// Returns the latest candidate before `end` whose likeness reaches the bar.
+pub fn Products.contender_before(self, end: Int, bar: F64) -> Int? {
+  require 0 <= end <= @likeness.size
+
+  for block in reverse 0..end.ceil_div(block_size) {
+    if @peaks[block] < bar { continue }
+    for index in reverse block * block_size..min((block + 1) * block_size, end) {
+      if @likeness[index] >= bar { return index }
+    }
+  }
+
+  none
+}
+
+// The closest candidate's likeness is at least this, even if rounding has favored another.
+pub fn Products.bar_for_closest(self) -> F64 { highest(@peaks) - 2.0 * @tolerance() }
+
+// A candidate that's nearer than this distance has at least this likeness.
+pub fn Products.bar_for(self, distance: F64) -> F64 { likeness_at(distance) - @tolerance() }
+
+// How far a stored likeness may be from the true one.
+fn Products.tolerance(self) -> F64 { error_limit * F64.epsilon() * (8.0 + F64(@length).sqrt()) }
+
+fn likeness_at(distance: F64) -> F64 { 1.0 - distance * distance / 2.0 }
+
+// This is false for a NaN.
+inline fn is_trusted(error: F64) -> Bool { error <= error_limit }
+
+data Slides { leaving: [F64], entering: [F64], carry: [F64], flat_bonus: [F64] }
+
+// Slides each pair along by one reading. Returns whether all of their products can still be
+// trusted.
+simd fn slide(edit likeness: [F64], edit errors: [F64], newest: Slide, earlier: Slides) -> Bool {
+  require errors.size == likeness.size
+  require earlier.leaving.size == likeness.size, earlier.entering.size == likeness.size
+  require earlier.carry.size == likeness.size, earlier.flat_bonus.size == likeness.size
+
+  var untrusted = 0
+  for i in 0..likeness.size {
+    // After a flat stretch the carry is 0, which also clears that stretch's bonus.
+    carry = newest.carry * earlier.carry[i]
+    shared_part = (likeness[i] - newest.leaving * earlier.leaving[i]) * carry
+    bonus = newest.flat_bonus + earlier.flat_bonus[i]
+    likeness[i] = shared_part + newest.entering * earlier.entering[i] + bonus
+
+    error = (errors[i] + 1.0) * carry + 1.0
+    errors[i] = error
+    untrusted |= Int(not is_trusted(error))
+  }
+
+  untrusted == 0
+}
+
+// None of the values may be a NaN.
+simd fn highest(values: [F64]) -> F64 {
+  var tops = [-F64.infinity(); lanes], at: Size = 0
+  while at + lanes <= values.size {
+    for k in 0..lanes {
+      tops[k] = if values[at + k] > tops[k] { values[at + k] } else { tops[k] }
+    }
+
+    at += lanes
+  }
+
+  var top = -F64.infinity()
+  for value in tops {
+    top = if value > top { value } else { top }
+  }
+
+  for value in values[at..] {
+    top = if value > top { value } else { top }
+  }
+
+  top
+}

@@ -1,0 +1,40 @@
+// Streams that are hard on running dot products.
+
+import random
+
+pub type Signal =
+  | noise
+  | walk
+  | high_level
+  | spikes
+  | changing_scale
+  | idle_spells
+  | exact_cycle
+  | almost_exact_cycle
+  | ramp
+  | decay
+  | last_bit
+
+pub fn generate(signal: Signal, size: Size, seed: Int) -> List<F64> {
+  var rng = random.new(seed), readings = List<F64>(), level = 0.0, scale = 1.0
+  for i in 0..size {
+    noise = rng.normal()
+    level += noise
+    if rng.chance(0.02) { scale = F64(10).powi(rng.between(-300, 300)) }
+    readings.push(match signal {
+      :noise => noise
+      :walk => level
+      :high_level => 1e12 + noise
+      :spikes => if rng.chance(0.03) { F64(10).powi(rng.between(1, 18)) } else { noise }
+      :changing_scale => scale * noise
+      :idle_spells => if scale < 1.0 { 0.1 } else { noise }
+      :exact_cycle => F64(i * i % 13)
+      :almost_exact_cycle => F64(i * i % 13) + 1e-7 * noise
+      :ramp => 0.1 * F64(i)
+      :decay => F64(0.3).powi(i % 50) * (1.0 + 0.01 * noise)
+      :last_bit => if rng.chance(0.1) { F64(0.1).nextafter(1.0) } else { 0.1 }
+    })
+  }
+
+  readings
+}
