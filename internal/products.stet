@@ -110,6 +110,8 @@ pub fn Products.advance(edit self, newest: Slide, distance_to: pure fn(Int) -> F
 pub fn Products.contender_before(self, end: Int, bar: F64) -> Int? {
   require 0 <= end <= @likeness.size
 
+  claim if result is some(index) { 0 <= index < end }
+
   for block in reverse 0..end.ceil_div(block_size) {
     if @peaks[block] < bar { continue }
     for index in reverse block * block_size..min((block + 1) * block_size, end) {

@@ -44,6 +44,8 @@ pub fn Search.nearest(self) -> Nearest {
   var best = Nearest { lag: @stretches.length, distance: F64.infinity() }
   var end = newest - @stretches.length + 1, bar = @products.bar_for_closest()
   while best.distance > tie {
+    decreases end
+
     index = @products.contender_before(end, bar) else break
     distance = @stretches.distance_to(index)
     if distance < best.distance - tie {
