@@ -6,6 +6,8 @@
 
 pub module
 
+import ./internal/ranking
+import ./internal/recent { Recent }
 import ./internal/search { Search }
 
 // A stretch, and the closest one that came before it.
@@ -48,6 +50,7 @@ pub type Profile {
   // How many readings have been added, which is also the position of the next one.
   pub readonly count: Int,
   search: Search,
+  scored: Recent<Match>,
 }
 
 // Compares stretches of `length` readings, within the latest `history` readings. A stretch is
@@ -64,7 +67,14 @@ export fn Profile.new(length: Int, history: Int, warm_up: Int? = none) -> Profil
 
   if not (length <= wait <= room) { fail :warm_up_out_of_range }
 
-  Profile { length, history, warm_up: wait, count: 0, search: Search.new(length, history) }
+  Profile {
+    length,
+    history,
+    warm_up: wait,
+    count: 0,
+    search: Search.new(length, history),
+    scored: Recent.new(room + 1),
+  }
 }
 
 // Adds a reading, and scores the stretch that ends with it. Returns none during the warm-up.
@@ -77,10 +87,35 @@ export fn Profile.add(edit self, reading: F64) -> Match? fails NotFinite {
   if start < @warm_up { return none }
 
   nearest = @search.nearest()
-  Match {
+  found = Match {
     start,
     precedent: start - nearest.lag,
     score: nearest.distance * F64(@length).sqrt(),
     is_flat: @search.is_newest_flat(),
   }
+
+  @scored.push(found)
+  found
+}
+
+// The matrix profile itself: what `add` returned for each stretch that's still wholly in the
+// history, oldest first. A match never changes, so its precedent may have left the history since.
+export fn Profile.matches(self) -> List<Match> { copy @scored.items() }
+
+// Up to `count` of the matches, highest score first. Each is the oddest that overlaps none before
+// it in the list. If nothing odd has happened, they're just the least ordinary, so look at the
+// scores.
+export fn Profile.oddest(self, count: Size) -> List<Match> {
+  ranking.best_apart(@matches(), @length, :highest_first, count)
+}
+
+// Up to `count` of the matches, lowest score first. Each is the most faithful repeat that overlaps
+// none before it in the list. Flat stretches are left out, or an idle spell would fill the list.
+export fn Profile.most_repeated(self, count: Size) -> List<Match> {
+  ranking.best_apart(
+    @scored.items().filter(found => not found.is_flat),
+    @length,
+    :lowest_first,
+    count,
+  )
 }

@@ -1,0 +1,88 @@
+import math { tau }
+import oddest { Match, Profile }
+import random
+import ./signals { Signal }
+
+fn fed(length: Int, history: Int, readings: [F64]) -> Profile {
+  var profile = Profile.new(length, history)
+  for reading in readings { _ = profile.add(reading) }
+  profile
+}
+
+// A noisy cycle of 20 readings, which runs at double speed from 300 to 320 and stays in range.
+fn cycle_with_fault(size: Size) -> List<F64> {
+  var rng = random.new(1)
+  List.filled_by(size, i => {
+    speed = if 300 <= i < 320 { 2.0 } else { 1.0 }
+    (speed * tau * F64(i) / 20.0).sin() + 0.02 * rng.normal()
+  })
+}
+
+test "a misshapen cycle tops the list, until it leaves the history" {
+  worst = fed(20, 200, cycle_with_fault(450)).oddest(3)
+  expect worst.size == 3 and 280 < worst[0].start < 320 and worst[0].score > 4.0
+  expect fed(20, 200, cycle_with_fault(520)).oddest(1)[0].score < 0.5
+}
+
+test "an exact repeat tops the other list, and an idle spell doesn't" {
+  noise = signals.generate(:noise, 100, 1)
+  profile = fed(10, 500, noise + noise[30..40] + List.filled(50, 2.0))
+  expect profile.most_repeated(1)
+    == [Match { start: 100, precedent: 30, score: 0.0, is_flat: false }]
+}
+
+test "a stream that's all flat has no repeats, and only oddities that score 0" {
+  profile = fed(2, 8, [5.0; 12])
+  expect profile.most_repeated(9).is_empty()
+  expect profile.oddest(9).map(found => (found.start, found.score))
+    == [(10, 0.0), (8, 0.0), (6, 0.0)]
+}
+
+test "the lists are empty until the warm-up is over" {
+  readings = signals.generate(:noise, 25, 1)
+  early = fed(5, 100, readings[..each(0..25)])
+  expect early.matches().is_empty()
+    and early.oddest(3).is_empty()
+    and early.most_repeated(3).is_empty()
+
+  ready = fed(5, 100, readings)
+  expect ready.oddest(3).map(found => found.start) == [20]
+  expect ready.most_repeated(3).map(found => found.start) == [20]
+}
+
+// Goes down a sorted list, and keeps each stretch that shares no reading with one that it has kept.
+fn first_apart(sorted: [Match], length: Int, count: Int) -> List<Match> {
+  var kept = List<Match>(), used = Set<Int>()
+  for found in sorted {
+    positions = List.filled_by(length, i => found.start + i)
+    if kept.size == count or positions.any(position => used.has(position)) { continue }
+    kept.push(found)
+    used.extend(positions)
+  }
+
+  kept
+}
+
+type Length = Int where 2 <= it <= 6
+type Count = Int where 0 <= it <= 20
+
+test "after every reading, the lists agree with a plain sort of what add returned" (
+  signal: Signal,
+  seed: Int,
+  length: Length,
+  count: Count,
+) {
+  history = 30
+  var profile = Profile.new(length, history), model = List<Match>()
+  for position, reading in signals.generate(signal, 100, seed) {
+    if profile.add(reading) is some(found) { model.push(found) }
+    model.retain(found => found.start > position - history)
+    expect profile.matches() == model
+
+    falling = model.sorted_by(found => (-found.score, -found.start))
+    rising =
+      model.sorted_by(found => (found.score, -found.start)).filter(found => not found.is_flat)
+    expect profile.oddest(count) == first_apart(falling, length, count)
+    expect profile.most_repeated(count) == first_apart(rising, length, count)
+  }
+}
