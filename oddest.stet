@@ -98,6 +98,28 @@ export fn Profile.add(edit self, reading: F64) -> Match? fails NotFinite {
   found
 }
 
+// Adds each reading in turn, and returns the matches. If any isn't finite, none is added.
+export fn Profile.add_all(edit self, readings: [F64]) -> List<Match> fails NotFinite {
+  if readings.find_where(reading => not reading.is_finite()) is some(index) {
+    fail NotFinite { position: @count + index }
+  }
+
+  var matches = List<Match>()
+  for reading in readings {
+    if @add(reading) is some(found) { matches.push(found) }
+  }
+
+  matches
+}
+
+// The readings of the stretch that starts at a position, or none if any isn't in the history.
+export fn Profile.stretch(self, start: Int) -> List<F64>? {
+  kept = @search.readings()
+  oldest = @count - kept.size
+  if not (oldest <= start <= @count - @length) { return none }
+  copy kept[start - oldest..start - oldest + @length]
+}
+
 // The matrix profile itself: what `add` returned for each stretch that's still wholly in the
 // history, oldest first. A match never changes, so its precedent may have left the history since.
 export fn Profile.matches(self) -> List<Match> { copy @scored.items() }

@@ -59,6 +59,9 @@ pub fn Search.nearest(self) -> Nearest {
   best
 }
 
+// The history, oldest first.
+pub fn Search.readings(self) -> [F64] { @stretches.readings.items() }
+
 pub fn Search.is_newest_flat(self) -> Bool { @stretches.at(@stretches.newest()).scaling.is_flat() }
 
 // A stretch's index is that of its first reading in `readings`.

@@ -5,7 +5,7 @@ import ./signals { Signal }
 
 fn fed(length: Int, history: Int, readings: [F64]) -> Profile {
   var profile = Profile.new(length, history)
-  for reading in readings { _ = profile.add(reading) }
+  _ = profile.add_all(readings)
   profile
 }
 
