@@ -1,0 +1,84 @@
+"""Checks the optimized build from Python, against distances worked out in exact arithmetic."""
+
+import math
+import random
+import unittest
+from decimal import Decimal, localcontext
+from fractions import Fraction
+
+from stet_oddest import BadSetting, NotFinite, Profile
+
+
+def centered(stretch):
+    """The readings less their mean, times a constant that makes them whole numbers."""
+    exact = [Fraction(reading) for reading in stretch]
+    unit = max(reading.denominator for reading in exact)
+    whole = [int(reading * unit) for reading in exact]
+    total = sum(whole)
+    return [len(whole) * reading - total for reading in whole]
+
+
+def dot(a, b):
+    return sum(x * y for x, y in zip(a, b))
+
+
+def distance(a, b):
+    if not any(a) or not any(b):
+        return math.sqrt(len(a)) if any(a) or any(b) else 0.0
+    with localcontext() as context:
+        context.prec = 60
+        correlation = Decimal(dot(a, b)) / Decimal(dot(a, a) * dot(b, b)).sqrt()
+        return float(abs(2 * len(a) * (1 - correlation)).sqrt())
+
+
+STREAMS = {
+    "noise": lambda rng, i: rng.gauss(0, 1),
+    "high level": lambda rng, i: 1e14 + rng.gauss(0, 1),
+    "spikes": lambda rng, i: 1e15 if rng.random() < 0.02 else rng.gauss(0, 1),
+    "huge and tiny": lambda rng, i: rng.uniform(-1, 1) * [1.7e308, 1e-320, 1][i // 50 % 3],
+    "idle spells": lambda rng, i: 0.1 if i // 70 % 2 else rng.gauss(0, 1),
+    "almost exact cycle": lambda rng, i: i * i % 13 + rng.gauss(0, 1e-7),
+    "jittery ramp": lambda rng, i: i + rng.gauss(0, 1e-6),
+}
+
+
+class Scores(unittest.TestCase):
+    def check(self, readings, length, history, samples):
+        """Compares some of the matches with an exact search of the history."""
+        with Profile(length, history, length) as profile:
+            matches = profile.add_all(readings)
+        self.assertEqual([m.start for m in matches], list(range(length, len(readings) - length + 1)))
+
+        def shape(start):
+            return centered(readings[start : start + length])
+
+        root = math.sqrt(length)
+        for found in random.Random(0).sample(matches, samples):
+            newest = shape(found.start)
+            starts = range(max(0, found.start + length - history), found.start - length + 1)
+            distances = {start: distance(newest, shape(start)) for start in starts}
+            self.assertAlmostEqual(found.score, distances[found.precedent], delta=1e-14 * root)
+            self.assertLessEqual(found.score, min(distances.values()) + (1e-9 + 1e-14) * root)
+
+    def test_hard_streams(self):
+        for name, reading in STREAMS.items():
+            with self.subTest(name):
+                rng = random.Random(name)
+                self.check([reading(rng, i) for i in range(200_000)], 12, 320, samples=20)
+
+    def test_a_long_history(self):
+        rng = random.Random(1)
+        readings = [math.sin(i / 20) + rng.gauss(0, 0.1) for i in range(100_000)]
+        self.check(readings, 100, 10_000, samples=2)
+
+
+class Failures(unittest.TestCase):
+    def test_a_bad_setting(self):
+        with self.assertRaisesRegex(BadSetting, "twice the length"):
+            Profile(10, 19)
+
+    def test_a_bad_reading_leaves_the_profile_usable(self):
+        with Profile(2, 4) as profile:
+            with self.assertRaises(NotFinite):
+                profile.add(math.nan)
+            self.assertEqual([m.start for m in profile.add_all([1, 2, 3, 4])], [2])
