@@ -52,11 +52,39 @@ pub type Profile {
   search: Search,
   scored: Recent<Match>,
 }
+  claim 2 <= @length <= @warm_up <= @history - @length and @count >= 0
+  claim @search.length() == @length and @search.history() == @history
+  claim @search.readings().size == min(@count, @history)
+  claim @scored.capacity == @history - @length + 1
+
+  // There's a match for each stretch in the history that started after the warm-up, and no other.
+  claim @scored.items().size == max(0, @count - @length + 1 - @first_scored())
+  claim every index, found in @scored.items() { found.start == @first_scored() + index }
+  claim every found in @scored.items() { has_fair_precedent(found, @length, @history) }
+
+spec fn Profile.first_scored(self) -> Int { max(@warm_up, @count - @history) }
+
+// The precedent ends before the stretch starts, and was in the history when the stretch ended.
+pub spec fn has_fair_precedent(found: Match, length: Int, history: Int) -> Bool {
+  found.precedent + length <= found.start
+    and found.precedent >= max(0, found.start + length - history)
+}
 
 // Compares stretches of `length` readings, within the latest `history` readings. A stretch is
 // scored only if at least `warm_up` readings came before it. By default that's four lengths, or as
 // many as the history has room for.
 export fn Profile.new(length: Int, history: Int, warm_up: Int? = none) -> Profile fails BadSetting {
+  claim succeeds
+    == (2 <= length
+      and 2 * length <= history
+      and if warm_up is some(chosen) { length <= chosen <= history - length })
+  claim if succeeds {
+    result.length == length
+      and result.history == history
+      and result.count == 0
+      and result.warm_up == (warm_up else min(4 * length, history - length))
+  }
+
   if length < 2 { fail :length_too_short }
   if history / 2 < length { fail :history_too_short }
 
@@ -79,6 +107,14 @@ export fn Profile.new(length: Int, history: Int, warm_up: Int? = none) -> Profil
 
 // Adds a reading, and scores the stretch that ends with it. Returns none during the warm-up.
 export fn Profile.add(edit self, reading: F64) -> Match? fails NotFinite {
+  claim fails == not reading.is_finite()
+  claim if fails { identical(self, old self) } else { @count == old @count + 1 }
+  claim has_same_settings(self, old self)
+  claim if succeeds { (result is none) == (@count - @length < @warm_up) }
+  claim if succeeds and result is some(found) {
+    found.start == @count - @length and has_fair_precedent(found, @length, @history)
+  }
+
   if not reading.is_finite() { fail NotFinite { position: @count } }
 
   @search.push(reading)
@@ -100,12 +136,26 @@ export fn Profile.add(edit self, reading: F64) -> Match? fails NotFinite {
 
 // Adds each reading in turn, and returns the matches. If any isn't finite, none is added.
 export fn Profile.add_all(edit self, readings: [F64]) -> List<Match> fails NotFinite {
+  claim fails == readings.any(reading => not reading.is_finite())
+  claim if fails { identical(self, old self) } else { @count == old @count + readings.size }
+  claim has_same_settings(self, old self)
+  claim if succeeds {
+    every found in result {
+      found.start >= @warm_up and has_fair_precedent(found, @length, @history)
+    }
+  }
+
   if readings.find_where(reading => not reading.is_finite()) is some(index) {
     fail NotFinite { position: @count + index }
   }
 
   var matches = List<Match>()
-  for reading in readings {
+  for index, reading in readings {
+    invariant @count == old @count + index and has_same_settings(self, old self)
+    invariant every found in matches {
+      found.start >= @warm_up and has_fair_precedent(found, @length, @history)
+    }
+
     if @add(reading) is some(found) { matches.push(found) }
   }
 
@@ -140,4 +190,8 @@ export fn Profile.most_repeated(self, count: Size) -> List<Match> {
     :lowest_first,
     count,
   )
+}
+
+spec fn has_same_settings(a: Profile, b: Profile) -> Bool {
+  a.length == b.length and a.history == b.history and a.warm_up == b.warm_up
 }

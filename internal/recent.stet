@@ -3,9 +3,12 @@
 // Old items are dropped in bulk once they fill half of the list, so a push takes constant time on
 // average.
 pub type Recent<T: Owned> { pub readonly capacity: Int, kept: List<T> } where capacity > 0
+  claim @kept.size <= 2 * @capacity
 
 pub fn Recent.new(capacity: Int) -> Recent<T> {
   require capacity > 0
+
+  claim result.capacity == capacity and result.items().is_empty()
 
   Recent { capacity, kept: [] }
 }
@@ -14,6 +17,11 @@ pub fn Recent.new(capacity: Int) -> Recent<T> {
 pub fn Recent.items(self) -> [T] { @kept.last_items(@capacity) }
 
 pub fn Recent.push(edit self, take item: T) {
+  spec all = (old self).items() + [old item]
+
+  claim @capacity == old @capacity
+  claim identical(@items(), all[max(0, all.size - @capacity)..])
+
   if @kept.size - @capacity >= @capacity { @kept.remove_range(0, @kept.size - @capacity) }
   @kept.push(item)
 }

@@ -8,12 +8,15 @@ import ./shape { Scaling, Stretch }
 const tie = 1e-9
 
 pub type Search { stretches: Stretches, products: Products }
+  claim 2 <= @length() <= @history() / 2
 
 // The lag is how many readings before the newest stretch this one starts.
 pub data Nearest { lag: Int, distance: F64 }
 
 pub fn Search.new(length: Int, history: Int) -> Search {
   require 2 <= length <= history / 2
+
+  claim result.length() == length and result.history() == history and result.readings().is_empty()
 
   capacity = history - length + 1
   Search {
@@ -24,6 +27,9 @@ pub fn Search.new(length: Int, history: Int) -> Search {
 
 // The reading has to be finite.
 pub fn Search.push(edit self, reading: F64) {
+  claim @length() == (old self).length() and @history() == (old self).history()
+  claim @readings().size == min((old self).readings().size + 1, @history())
+
   @stretches.push(reading)
   newest = @stretches.newest()
   if newest < 0 { return }
@@ -40,10 +46,13 @@ pub fn Search.push(edit self, reading: F64) {
 pub fn Search.nearest(self) -> Nearest {
   require @stretches.newest() >= @stretches.length
 
+  claim @length() <= result.lag <= @readings().size - @length()
+
   newest = @stretches.newest()
   var best = Nearest { lag: @stretches.length, distance: F64.infinity() }
   var end = newest - @stretches.length + 1, bar = @products.bar_for_closest()
   while best.distance > tie {
+    invariant 0 <= end <= newest - @length() + 1 and @length() <= best.lag <= newest
     decreases end
 
     index = @products.contender_before(end, bar) else break
@@ -63,6 +72,9 @@ pub fn Search.nearest(self) -> Nearest {
 pub fn Search.readings(self) -> [F64] { @stretches.readings.items() }
 
 pub fn Search.is_newest_flat(self) -> Bool { @stretches.at(@stretches.newest()).scaling.is_flat() }
+
+pub spec fn Search.length(self) -> Int { @stretches.length }
+pub spec fn Search.history(self) -> Int { @stretches.readings.capacity }
 
 // A stretch's index is that of its first reading in `readings`.
 type Stretches { length: Int, readings: Recent<F64>, scalings: Recent<Scaling> }
