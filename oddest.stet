@@ -172,24 +172,46 @@ export fn Profile.stretch(self, start: Int) -> List<F64>? {
 
 // The matrix profile itself: what `add` returned for each stretch that's still wholly in the
 // history, oldest first. A match never changes, so its precedent may have left the history since.
-export fn Profile.matches(self) -> List<Match> { copy @scored.items() }
+export fn Profile.matches(self) -> List<Match> {
+  claim identical(result, @scored.items())
+  claim every found in result { @is_reportable(found) }
+
+  copy @scored.items()
+}
 
 // Up to `count` of the matches, highest score first. Each is the oddest that overlaps none before
 // it in the list. If nothing odd has happened, they're just the least ordinary, so look at the
 // scores.
 export fn Profile.oddest(self, count: Size) -> List<Match> {
+  claim ranking.is_short_list(result, @matches(), @length, count)
+  claim ranking.passes_none_over(result, @matches(), @length, :highest_first)
+  claim every found in result { @is_reportable(found) }
+
   ranking.best_apart(@matches(), @length, :highest_first, count)
 }
 
 // Up to `count` of the matches, lowest score first. Each is the most faithful repeat that overlaps
 // none before it in the list. Flat stretches are left out, or an idle spell would fill the list.
 export fn Profile.most_repeated(self, count: Size) -> List<Match> {
+  spec shaped = @matches().filter(found => not found.is_flat)
+
+  claim ranking.is_short_list(result, shaped, @length, count)
+  claim ranking.passes_none_over(result, shaped, @length, :lowest_first)
+  claim every found in result { @is_reportable(found) and not found.is_flat }
+
   ranking.best_apart(
     @scored.items().filter(found => not found.is_flat),
     @length,
     :lowest_first,
     count,
   )
+}
+
+// The stretch started after the warm-up, all of it is in the history, and its precedent is fair.
+pub spec fn Profile.is_reportable(self, found: Match) -> Bool {
+  found.start >= @warm_up
+    and @count - @history <= found.start <= @count - @length
+    and has_fair_precedent(found, @length, @history)
 }
 
 spec fn has_same_settings(a: Profile, b: Profile) -> Bool {
