@@ -11,6 +11,7 @@
 
 import ./recent { Recent }
 import ./shape { Stretch }
+import ./stretches { Stretches }
 
 // Errors are counted in units of the most that one slide adds, apart from rescaling.
 const error_limit = 65536.0
@@ -20,7 +21,7 @@ const block_size = 256
 const lanes = 8
 
 // How a stretch differs from the one that starts a reading before it.
-pub type Slide {
+type Slide {
   // The first item of the earlier shape and the last of this one, weighted to allow for the change
   // of mean. Each is from -1 to 1.
   leaving: F64,
@@ -30,7 +31,7 @@ pub type Slide {
   flat_bonus: F64,
 }
 
-pub fn Slide.between(earlier: Stretch, later: Stretch) -> Slide {
+fn Slide.between(earlier: Stretch, later: Stretch) -> Slide {
   require earlier.readings.size == later.readings.size, later.readings.size >= 2
 
   length = later.readings.size
@@ -70,8 +71,13 @@ pub fn Products.new(length: Int, capacity: Int) -> Products {
   }
 }
 
-// Moves on to a new stretch. `distance_to` compares it directly with the candidate at an index.
-pub fn Products.advance(edit self, newest: Slide, distance_to: pure fn(Int) -> F64) {
+// Moves on to the newest stretch. It has to be called once for each stretch.
+pub fn Products.advance(edit self, stretches: Stretches) {
+  require stretches.newest() == min(@carry.items().size, @carry.capacity - 1)
+
+  // The very first stretch has none before it, but no product is ever slid onto it.
+  previous = stretches.at(max(0, stretches.newest() - 1))
+  newest = Slide.between(previous, stretches.at(stretches.newest()))
   @leaving.push(newest.leaving)
   @entering.push(newest.entering)
   @carry.push(newest.carry)
@@ -97,7 +103,7 @@ pub fn Products.advance(edit self, newest: Slide, distance_to: pure fn(Int) -> F
     if not slide(edit @likeness[from..to], edit @errors[from..to], newest, earlier) {
       for index in from..to {
         if is_trusted(@errors[index]) { continue }
-        @likeness[index] = likeness_at(distance_to(index))
+        @likeness[index] = likeness_at(stretches.distance_to(index))
         @errors[index] = F64(@length).sqrt()
       }
     }

@@ -1,8 +1,7 @@
 // Keeps the history, and finds the earlier stretch that's closest to the newest one.
 
-import ./products { Products, Slide }
-import ./recent { Recent }
-import ./shape { Scaling, Stretch }
+import ./products { Products }
+import ./stretches { Stretches }
 
 // Distances that differ by less than this count as a tie.
 const tie = 1e-9
@@ -18,10 +17,9 @@ pub fn Search.new(length: Int, history: Int) -> Search {
 
   claim result.length() == length and result.history() == history and result.readings().is_empty()
 
-  capacity = history - length + 1
   Search {
-    stretches: Stretches { length, readings: Recent.new(history), scalings: Recent.new(capacity) },
-    products: Products.new(length, capacity),
+    stretches: Stretches.new(length, history),
+    products: Products.new(length, history - length + 1),
   }
 }
 
@@ -31,12 +29,7 @@ pub fn Search.push(edit self, reading: F64) {
   claim @readings().size == min((old self).readings().size + 1, @history())
 
   @stretches.push(reading)
-  newest = @stretches.newest()
-  if newest < 0 { return }
-
-  // The very first stretch has none before it, but no product is ever slid onto it.
-  slide = Slide.between(@stretches.at(max(0, newest - 1)), @stretches.at(newest))
-  @products.advance(slide, index => @stretches.distance_to(index))
+  if @stretches.newest() >= 0 { @products.advance(@stretches) }
 }
 
 // Looks among the stretches that end before the newest one starts, and gives a tie to the latest.
@@ -75,20 +68,3 @@ pub fn Search.is_newest_flat(self) -> Bool { @stretches.at(@stretches.newest()).
 
 pub spec fn Search.length(self) -> Int { @stretches.length }
 pub spec fn Search.history(self) -> Int { @stretches.readings.capacity }
-
-// A stretch's index is that of its first reading in `readings`.
-type Stretches { length: Int, readings: Recent<F64>, scalings: Recent<Scaling> }
-
-fn Stretches.push(edit self, reading: F64) {
-  @readings.push(reading)
-  if @newest() >= 0 { @scalings.push(Scaling.of(@readings.items()[@newest()..])) }
-}
-
-// This is negative until there's a whole stretch.
-fn Stretches.newest(self) -> Int { @readings.items().size - @length }
-
-fn Stretches.at(self, index: Int) -> Stretch {
-  Stretch { readings: @readings.items()[index..index + @length], scaling: @scalings.items()[index] }
-}
-
-fn Stretches.distance_to(self, index: Int) -> F64 { shape.distance(@at(@newest()), @at(index)) }

@@ -1,0 +1,39 @@
+// The history, seen as overlapping stretches. A stretch's index is that of its first reading.
+
+import ./recent { Recent }
+import ./shape { Scaling, Stretch }
+
+pub type Stretches {
+  pub readonly length: Int,
+  pub readonly readings: Recent<F64>,
+  scalings: Recent<Scaling>,
+}
+
+pub fn Stretches.new(length: Int, history: Int) -> Stretches {
+  require 2 <= length <= history
+
+  Stretches { length, readings: Recent.new(history), scalings: Recent.new(history - length + 1) }
+}
+
+// The reading has to be finite.
+pub fn Stretches.push(edit self, reading: F64) {
+  @readings.push(reading)
+  latest = @readings.items().last_items(@length)
+  if latest.size == @length { @scalings.push(Scaling.of(latest)) }
+}
+
+// The newest stretch's index, which is negative until there's a whole one.
+pub fn Stretches.newest(self) -> Int { @readings.items().size - @length }
+
+pub fn Stretches.at(self, index: Int) -> Stretch {
+  require 0 <= index <= @newest()
+
+  Stretch { readings: @readings.items()[index..index + @length], scaling: @scalings.items()[index] }
+}
+
+// Compares the newest stretch directly with another.
+pub fn Stretches.distance_to(self, index: Int) -> F64 {
+  require 0 <= index <= @newest()
+
+  shape.distance(@at(@newest()), @at(index))
+}
