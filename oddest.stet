@@ -6,6 +6,8 @@
 
 pub module
 
+must only panic explicitly
+
 import ./internal/ranking
 import ./internal/recent { Recent }
 import ./internal/search { Search }
@@ -48,11 +50,11 @@ pub type Profile {
   pub readonly history: Int,
   pub readonly warm_up: Int,
   // How many readings have been added, which is also the position of the next one.
-  pub readonly count: Int,
+  pub readonly count: Size,
   search: Search,
   scored: Recent<Match>,
 }
-  claim 2 <= @length <= @warm_up <= @history - @length and @count >= 0
+  claim 2 <= @length <= @warm_up <= @history - @length
   claim @search.length() == @length and @search.history() == @history
   claim @search.readings().size == min(@count, @history)
   claim @scored.capacity == @history - @length + 1
@@ -74,16 +76,11 @@ pub spec fn has_fair_precedent(found: Match, length: Int, history: Int) -> Bool 
 // scored only if at least `warm_up` readings came before it. By default that's four lengths, or as
 // many as the history has room for.
 export fn Profile.new(length: Int, history: Int, warm_up: Int? = none) -> Profile fails BadSetting {
-  claim succeeds
-    == (2 <= length
-      and 2 * length <= history
-      and if warm_up is some(chosen) { length <= chosen <= history - length })
-  claim if succeeds {
-    result.length == length
-      and result.history == history
-      and result.count == 0
-      and result.warm_up == (warm_up else min(4 * length, history - length))
-  }
+  spec wanted = warm_up else min(4 * length, history - length)
+
+  claim succeeds == (2 <= length <= wanted <= history - length)
+  claim if succeeds { result.length == length and result.history == history }
+  claim if succeeds { result.warm_up == wanted and result.count == 0 }
 
   if length < 2 { fail :length_too_short }
   if history / 2 < length { fail :history_too_short }

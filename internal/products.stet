@@ -45,7 +45,7 @@ fn Slide.between(earlier: Stretch, later: Stretch) -> Slide {
 }
 
 pub type Products {
-  length: Int,
+  pub readonly length: Int,
   // Every stretch's Slide, oldest first, as columns for the vector loop.
   leaving: Recent<F64>,
   entering: Recent<F64>,
@@ -57,10 +57,24 @@ pub type Products {
   // The highest likeness in each block.
   peaks: List<F64> = [],
 }
+  claim 2 <= @length < @capacity()
+  claim are_in_step(@leaving, @carry) and are_in_step(@entering, @carry)
+  claim are_in_step(@flat_bonus, @carry)
+  claim @likeness.size == max(0, @stretch_count() - @length) and @errors.size == @likeness.size
+  claim @peaks.size == @likeness.size.ceil_div(block_size)
+
+pub spec fn Products.capacity(self) -> Int { @carry.capacity }
+pub spec fn Products.stretch_count(self) -> Int { @carry.items().size }
+
+spec fn are_in_step(a: Recent<F64>, b: Recent<F64>) -> Bool {
+  a.capacity == b.capacity and a.items().size == b.items().size
+}
 
 // The capacity is the number of stretches in a full history.
 pub fn Products.new(length: Int, capacity: Int) -> Products {
   require 2 <= length < capacity
+
+  claim result.length == length and result.capacity() == capacity and result.stretch_count() == 0
 
   Products {
     length,
@@ -74,6 +88,9 @@ pub fn Products.new(length: Int, capacity: Int) -> Products {
 // Moves on to the newest stretch. It has to be called once for each stretch.
 pub fn Products.advance(edit self, stretches: Stretches) {
   require stretches.newest() == min(@carry.items().size, @carry.capacity - 1)
+
+  claim @length == old @length and @capacity() == (old self).capacity()
+  claim @stretch_count() == stretches.newest() + 1
 
   // The very first stretch has none before it, but no product is ever slid onto it.
   previous = stretches.at(max(0, stretches.newest() - 1))

@@ -30,7 +30,7 @@ pub fn best_apart(take open: List<Match>, length: Int, order: Order, count: Size
 
     best = open.max_by(found => (merit(found, order), found.start)) else break
     listed.push(best)
-    open.retain(found => (found.start - best.start).abs() >= length)
+    open.retain(found => (i128(found.start) - best.start).abs() >= length)
   }
 
   listed

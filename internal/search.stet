@@ -8,6 +8,8 @@ const tie = 1e-9
 
 pub type Search { stretches: Stretches, products: Products }
   claim 2 <= @length() <= @history() / 2
+  claim @products.length == @length() and @products.capacity() == @history() - @length() + 1
+  claim @products.stretch_count() == max(0, @stretches.newest() + 1)
 
 // The lag is how many readings before the newest stretch this one starts.
 pub data Nearest { lag: Int, distance: F64 }
@@ -64,7 +66,11 @@ pub fn Search.nearest(self) -> Nearest {
 // The history, oldest first.
 pub fn Search.readings(self) -> [F64] { @stretches.readings.items() }
 
-pub fn Search.is_newest_flat(self) -> Bool { @stretches.at(@stretches.newest()).scaling.is_flat() }
+pub fn Search.is_newest_flat(self) -> Bool {
+  require @stretches.newest() >= 0
+
+  @stretches.at(@stretches.newest()).scaling.is_flat()
+}
 
 pub spec fn Search.length(self) -> Int { @stretches.length }
 pub spec fn Search.history(self) -> Int { @stretches.readings.capacity }

@@ -8,6 +8,8 @@ pub type Stretches {
   pub readonly readings: Recent<F64>,
   scalings: Recent<Scaling>,
 }
+  claim @length >= 2 and @scalings.capacity == @readings.capacity - @length + 1
+  claim @scalings.items().size == max(0, @readings.items().size - @length + 1)
 
 pub fn Stretches.new(length: Int, history: Int) -> Stretches {
   require 2 <= length <= history
