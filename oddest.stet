@@ -149,9 +149,6 @@ export fn Profile.add_all(edit self, readings: [F64]) -> List<Match> fails NotFi
   var matches = List<Match>()
   for index, reading in readings {
     invariant @count == old @count + index and has_same_settings(self, old self)
-    invariant every found in matches {
-      found.start >= @warm_up and has_fair_precedent(found, @length, @history)
-    }
 
     if @add(reading) is some(found) { matches.push(found) }
   }

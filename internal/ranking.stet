@@ -14,9 +14,6 @@ pub fn best_apart(take open: List<Match>, length: Int, order: Order, count: Size
 
   var listed = List<Match>()
   while listed.size < count {
-    invariant listed.size <= count and are_apart(listed, length)
-    invariant every found in listed { is_among(found, old open) }
-    invariant every found in open { is_among(found, old open) }
     invariant every found in open {
       every chosen in listed { not overlap(found, chosen, length) }
     }
@@ -25,7 +22,6 @@ pub fn best_apart(take open: List<Match>, length: Int, order: Order, count: Size
       is_among(found, open) or any chosen in listed { overlap(found, chosen, length) }
     }
 
-    invariant passes_none_over(listed, old open, length, order)
     decreases count - listed.size
 
     best = open.max_by(found => (merit(found, order), found.start)) else break

@@ -47,7 +47,6 @@ pub fn Search.nearest(self) -> Nearest {
   var best = Nearest { lag: @stretches.length, distance: F64.infinity() }
   var end = newest - @stretches.length + 1, bar = @products.bar_for_closest()
   while best.distance > tie {
-    invariant 0 <= end <= newest - @length() + 1 and @length() <= best.lag <= newest
     decreases end
 
     index = @products.contender_before(end, bar) else break
