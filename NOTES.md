@@ -14,3 +14,10 @@
 5. Nothing is scored or listed before enough history exists.
 6. Memory is bounded by the history, however many readings go in.
 7. A reading that's refused changes nothing.
+
+## Other rules
+- In both lists, stretches with equal scores are taken latest first.
+- A stretch leaves the lists as soon as its first reading leaves the history.
+- A listed stretch may overlap another listed stretch's precedent.
+- Stretches from the warm-up can be precedents, though they have no scores of their own.
+- The position in a `NotFinite` failure counts from the start of the stream, even in a batch.
