@@ -37,7 +37,7 @@ Other languages get the same calls. For Python, `stet build --lib python oddest.
 
 ## Reading the answers
 - **Positions** count readings from 0, from the start of the stream.
-- **A score** is the Euclidean distance once both stretches have mean 0 and standard deviation 1. It runs from 0 to 2√length. Distances within 1e-9 × √length of each other count as a tie, which goes to the latest precedent.
+- **A score** is the Euclidean distance once both stretches have mean 0 and standard deviation 1. It runs from 0 to 2√length. Every stretch whose distance is within 1e-9 × √length of the smallest is tied for closest, and the latest of them is the precedent.
 - **A stretch is flat** if all of its readings are equal. Two flat stretches are 0 apart, and a flat one is √length from any other. Any movement at all is a shape, so if an idle sensor jitters, replace its readings with a constant.
 - **The warm-up** is how many readings must come before a stretch for it to be scored, from `length` to `history - length`. The default is four lengths, or as many as fit. Make it at least one whole cycle plus a length, or parts of the first cycle will look new.
 - **A fault is only new once.** If it happens again within the history, the first time is its precedent.

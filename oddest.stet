@@ -122,7 +122,7 @@ export fn Profile.add(edit self, reading: F64) -> Match? fails NotFinite {
   nearest = @search.nearest()
   found = Match {
     start,
-    precedent: start - nearest.lag,
+    precedent: @count - @search.readings().size + nearest.index,
     score: nearest.distance * F64(@length).sqrt(),
     is_flat: @search.is_newest_flat(),
   }

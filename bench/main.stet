@@ -4,7 +4,7 @@
 import oddest { Profile }
 import random
 
-type Stream = noisy_cycle | spikes | exact_cycle | flat | ramp | jittery_ramp
+type Stream = noisy_cycle | spikes | exact_cycle | flat | rare_blips | ramp | jittery_ramp
 
 fn generate(stream: Stream, size: Size) -> List<F64> {
   var rng = random.new(1), readings = List<F64>()
@@ -15,6 +15,8 @@ fn generate(stream: Stream, size: Size) -> List<F64> {
       :spikes => if rng.chance(0.001) { 1e12 } else { noise }
       :exact_cycle => F64(i * i % 127)
       :flat => 3.0
+      // A stretch with a blip is exactly as far from every flat one.
+      :rare_blips => if i % 11_000 == 10_999 { 4.0 } else { 3.0 }
       :ramp => 0.1 * F64(i)
       // This is the worst case. Every stretch is nearly the same shape, and none is exactly.
       :jittery_ramp => F64(i) + 1e-5 * noise

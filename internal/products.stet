@@ -145,8 +145,14 @@ pub fn Products.contender_before(self, end: Int, bar: F64) -> Int? {
   none
 }
 
-// The closest candidate's likeness is at least this, even if rounding has favored another.
-pub fn Products.bar_for_closest(self) -> F64 { highest(@peaks) - 2.0 * @tolerance() }
+// The candidate with the highest likeness. It's only where a search starts, so any would do.
+pub fn Products.likeliest(self) -> Int {
+  require @likeness.size > 0
+
+  claim 0 <= result < @likeness.size
+
+  @contender_before(@likeness.size, highest(@peaks)) else 0
+}
 
 // A candidate that's nearer than this distance has at least this likeness.
 pub fn Products.bar_for(self, distance: F64) -> F64 { likeness_at(distance) - @tolerance() }

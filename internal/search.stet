@@ -3,7 +3,7 @@
 import ./products { Products }
 import ./stretches { Stretches }
 
-// Distances that differ by less than this count as a tie.
+// A candidate is tied with the closest if it's no more than this farther.
 const tie = 1e-9
 
 pub type Search { stretches: Stretches, products: Products }
@@ -11,8 +11,8 @@ pub type Search { stretches: Stretches, products: Products }
   claim @products.length == @length() and @products.capacity() == @history() - @length() + 1
   claim @products.stretch_count() == max(0, @stretches.newest() + 1)
 
-// The lag is how many readings before the newest stretch this one starts.
-pub data Nearest { lag: Int, distance: F64 }
+// An earlier stretch's index in the history, and its distance from the newest.
+pub data Candidate { index: Int, distance: F64 }
 
 pub fn Search.new(length: Int, history: Int) -> Search {
   require 2 <= length <= history / 2
@@ -34,32 +34,58 @@ pub fn Search.push(edit self, reading: F64) {
   if @stretches.newest() >= 0 { @products.advance(@stretches) }
 }
 
-// Looks among the stretches that end before the newest one starts, and gives a tie to the latest.
+// Looks among the stretches that end before the newest one starts, and returns the latest that's
+// tied with the closest.
 //
 // The running products only rule candidates out. Those that they can't tell apart are compared
 // directly, since a product near 1 has too few digits left to give a small distance.
-pub fn Search.nearest(self) -> Nearest {
+pub fn Search.nearest(self) -> Candidate {
   require @stretches.newest() >= @stretches.length
 
-  claim @length() <= result.lag <= @readings().size - @length()
+  claim 0 <= result.index <= @stretches.newest() - @length()
 
-  newest = @stretches.newest()
-  var best = Nearest { lag: @stretches.length, distance: F64.infinity() }
-  var end = newest - @stretches.length + 1, bar = @products.bar_for_closest()
+  candidates = @stretches.newest() - @stretches.length + 1
+  var best = @latest_tied_with(@compare(@products.likeliest()), candidates)
+
+  // Every later candidate has lost, so `best` wins unless an earlier one beats it by over a tie.
+  var end = best.index
   while best.distance > tie {
     decreases end
 
-    index = @products.contender_before(end, bar) else break
-    distance = @stretches.distance_to(index)
-    if distance < best.distance - tie {
-      best = Nearest { lag: newest - index, distance }
-      bar = max(bar, @products.bar_for(distance - tie))
+    end = @products.contender_before(end, @products.bar_for(best.distance - tie)) else break
+    rival = @compare(end)
+    if rival.distance + 3.0 * tie < best.distance {
+      // None of those in between beat `best`, so they're all too far to be tied with this one.
+      best = rival
+    } else if rival.distance + tie < best.distance {
+      best = @latest_tied_with(rival, best.index)
     }
-
-    end = index
   }
 
   best
+}
+
+// The latest candidate before `end` that `rival` doesn't beat by over a tie, which may be `rival`.
+fn Search.latest_tied_with(self, rival: Candidate, end: Int) -> Candidate {
+  require 0 <= rival.index < end <= @stretches.newest() - @stretches.length + 1
+
+  var before = end
+  while @products.contender_before(before, @products.bar_for(rival.distance + tie)) is some(index)
+      and index > rival.index {
+    decreases before
+
+    later = @compare(index)
+    if later.distance <= rival.distance + tie { return later }
+    before = index
+  }
+
+  rival
+}
+
+fn Search.compare(self, index: Int) -> Candidate {
+  require 0 <= index <= @stretches.newest()
+
+  Candidate { index, distance: @stretches.distance_to(index) }
 }
 
 // The history, oldest first.

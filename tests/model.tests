@@ -55,6 +55,6 @@ pub fn check_scores(readings: [F64], length: Int, history: Int, from: Int = 0) {
     expect found.score <= closest + tie + rounding
 
     // A tie goes to the latest.
-    expect distances[found.precedent - oldest + 1..].all(later => later > closest + rounding)
+    expect distances[found.precedent - oldest + 1..].all(later => later > closest + tie - rounding)
   }
 }

@@ -11,6 +11,7 @@ pub type Signal =
   | idle_spells
   | exact_cycle
   | almost_exact_cycle
+  | near_ties
   | ramp
   | decay
   | last_bit
@@ -30,6 +31,10 @@ pub fn generate(signal: Signal, size: Size, seed: Int) -> List<F64> {
       :idle_spells => if scale < 1.0 { 0.1 } else { noise }
       :exact_cycle => F64(i * i % 13)
       :almost_exact_cycle => F64(i * i % 13) + 1e-7 * noise
+      // Earlier cycles differ by about a tie, whether they're close to the newest or a bump away.
+      :near_ties => F64(i * i % 5)
+        + 3e-9 * noise
+        + if rng.chance(0.05) { rng.normal() } else { 0.0 }
       :ramp => 0.1 * F64(i)
       :decay => F64(0.3).powi(i % 50) * (1.0 + 0.01 * noise)
       :last_bit => if rng.chance(0.1) { F64(0.1).nextafter(1.0) } else { 0.1 }
