@@ -40,7 +40,7 @@ fn Slide.between(earlier: Stretch, later: Stretch) -> Slide {
     leaving: weight * earlier.scaling.apply(earlier.readings[0]),
     entering: weight * later.scaling.apply(later.readings[length - 1]),
     carry: later.scaling.gain_over(earlier.scaling),
-    flat_bonus: if later.scaling.is_flat() { 0.5 } else { 0.0 },
+    flat_bonus: if later.scaling.is_flat { 0.5 } else { 0.0 },
   }
 }
 

@@ -94,7 +94,7 @@ pub fn Search.readings(self) -> [F64] { @stretches.readings.items() }
 pub fn Search.is_newest_flat(self) -> Bool {
   require @stretches.newest() >= 0
 
-  @stretches.at(@stretches.newest()).scaling.is_flat()
+  @stretches.at(@stretches.newest()).scaling.is_flat
 }
 
 pub spec fn Search.length(self) -> Int { @stretches.length }

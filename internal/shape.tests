@@ -1,10 +1,3 @@
-fn between(a: [F64], b: [F64]) -> F64 {
-  distance(
-    Stretch { readings: a, scaling: Scaling.of(a) },
-    Stretch { readings: b, scaling: Scaling.of(b) },
-  )
-}
-
 test "distances that were worked out by hand" {
   expect between([1.0, 2.0, 4.0], [1.0, 2.0, 4.0]) == 0.0
   expect between([1.0, 2.0, 4.0], [-1.0, -2.0, -4.0]).is_near(2.0, 1e-15)
@@ -36,4 +29,9 @@ test "level and scale make no difference" (steps: [i8; 7]) {
 
 test "readings may span the whole range of floats" {
   expect between([F64.max_value(), -F64.max_value(), 5e-324], [1.0, -1.0, 0.0]) < 1e-15
+}
+
+test "rounding never takes opposite shapes more than 2 apart" (steps: [i8; 7]) {
+  readings = steps[..each(2..=7)].map(step => F64(step))
+  expect between(readings, readings.map(x => -x)) <= 2.0
 }

@@ -11,6 +11,11 @@ pub type Stretches {
   claim @length >= 2 and @scalings.capacity == @readings.capacity - @length + 1
   claim @scalings.items().size == max(0, @readings.items().size - @length + 1)
 
+  // A saved scaling is never stale, and never another stretch's.
+  claim every index, scaling in @scalings.items() {
+    identical(scaling, Scaling.of(@readings.items()[index..index + @length]))
+  }
+
 pub fn Stretches.new(length: Int, history: Int) -> Stretches {
   require 2 <= length <= history
 
@@ -36,6 +41,10 @@ pub fn Stretches.at(self, index: Int) -> Stretch {
 // Compares the newest stretch directly with another.
 pub fn Stretches.distance_to(self, index: Int) -> F64 {
   require 0 <= index <= @newest()
+
+  spec kept = @readings.items()
+
+  claim identical(result, shape.between(kept[@newest()..], kept[index..index + @length]))
 
   shape.distance(@at(@newest()), @at(index))
 }
