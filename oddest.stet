@@ -9,8 +9,9 @@ pub module
 must only panic explicitly
 
 import ./internal/ranking
-import ./internal/recent { Recent }
+import ./internal/recent { Recent, latest }
 import ./internal/search { Search }
+import ./internal/shape { are_all_equal }
 
 // A stretch, and the closest one that came before it.
 pub data Match {
@@ -53,16 +54,19 @@ pub type Profile {
   pub readonly count: Size,
   search: Search,
   scored: Recent<Match>,
+  // Every reading that has been accepted. It's only for claims, and takes no memory.
+  pub readonly stream: ProofOnly<List<F64>> = proof_only([]),
 }
   claim 2 <= @length <= @warm_up <= @history - @length
   claim @search.length() == @length and @search.history() == @history
-  claim @search.readings().size == min(@count, @history)
+  claim @stream.size == @count and identical(@search.readings(), latest(@stream, @history))
   claim @scored.capacity == @history - @length + 1
 
   // There's a match for each stretch in the history that started after the warm-up, and no other.
   claim @scored.items().size == max(0, @count - @length + 1 - @first_scored())
   claim every index, found in @scored.items() { found.start == @first_scored() + index }
   claim every found in @scored.items() { has_fair_precedent(found, @length, @history) }
+  claim every found in @scored.items() { is_true_to(found, @stream, @length) }
 
 spec fn Profile.first_scored(self) -> Int { max(@warm_up, @count - @history) }
 
@@ -70,6 +74,38 @@ spec fn Profile.first_scored(self) -> Int { max(@warm_up, @count - @history) }
 pub spec fn has_fair_precedent(found: Match, length: Int, history: Int) -> Bool {
   found.precedent + length <= found.start
     and found.precedent >= max(0, found.start + length - history)
+}
+
+// The score is exactly what direct comparison gives for the readings at the match's two positions.
+pub spec fn is_true_to(found: Match, stream: [F64], length: Int) -> Bool {
+  if not (length > 0 and 0 <= found.precedent <= found.start <= stream.size - length) {
+    return false
+  }
+
+  stretch = stream[found.start..found.start + length]
+  precedent = stream[found.precedent..found.precedent + length]
+  identical(found.score, direct_score(stretch, precedent))
+    and found.is_flat == are_all_equal(stretch)
+}
+
+pub spec fn direct_score(a: [F64], b: [F64]) -> F64 {
+  require a.size == b.size, a.size > 0
+
+  shape.between(a, b) * F64(a.size).sqrt()
+}
+
+pub proof fn flat_rule(a: [F64], b: [F64]) {
+  require a.size == b.size, a.size > 0
+
+  claim if are_all_equal(a) and are_all_equal(b) { direct_score(a, b) == 0.0 }
+  claim if are_all_equal(a) != are_all_equal(b) { direct_score(a, b) == F64(a.size).sqrt() }
+}
+
+// That direct comparison never gives a NaN is only tested.
+pub proof fn score_range(a: [F64], b: [F64]) {
+  require a.size == b.size, a.size > 0
+
+  claim direct_score(a, b).is_nan() or 0.0 <= direct_score(a, b) <= 2.0 * F64(a.size).sqrt()
 }
 
 // Compares stretches of `length` readings, within the latest `history` readings. A stretch is
@@ -107,14 +143,18 @@ export fn Profile.add(edit self, reading: F64) -> Match? fails NotFinite {
   claim fails == not reading.is_finite()
   claim if fails { identical(self, old self) } else { @count == old @count + 1 }
   claim has_same_settings(self, old self)
+  claim if succeeds { identical(@stream, old @stream + [reading]) }
   claim if succeeds { (result is none) == (@count - @length < @warm_up) }
   claim if succeeds and result is some(found) {
     found.start == @count - @length and has_fair_precedent(found, @length, @history)
   }
 
+  claim if succeeds and result is some(found) { is_true_to(found, @stream, @length) }
+
   if not reading.is_finite() { fail NotFinite { position: @count } }
 
   @search.push(reading)
+  @stream = proof_only(@stream + [reading])
   @count += 1
   start = @count - @length
   if start < @warm_up { return none }
@@ -136,6 +176,7 @@ export fn Profile.add_all(edit self, readings: [F64]) -> List<Match> fails NotFi
   claim fails == readings.any(reading => not reading.is_finite())
   claim if fails { identical(self, old self) } else { @count == old @count + readings.size }
   claim has_same_settings(self, old self)
+  claim if succeeds { identical(@stream, old @stream + readings) }
   claim if succeeds {
     every found in result {
       found.start >= @warm_up and has_fair_precedent(found, @length, @history)
@@ -149,6 +190,7 @@ export fn Profile.add_all(edit self, readings: [F64]) -> List<Match> fails NotFi
   var matches = List<Match>()
   for index, reading in readings {
     invariant @count == old @count + index and has_same_settings(self, old self)
+    invariant identical(@stream, old @stream + readings[..index])
 
     if @add(reading) is some(found) { matches.push(found) }
   }
@@ -158,6 +200,9 @@ export fn Profile.add_all(edit self, readings: [F64]) -> List<Match> fails NotFi
 
 // The readings of the stretch that starts at a position, or none if any isn't in the history.
 export fn Profile.stretch(self, start: Int) -> List<F64>? {
+  claim (result is not none) == (max(0, @count - @history) <= start <= @count - @length)
+  claim if result is some(readings) { identical(readings, @stream[start..start + @length]) }
+
   kept = @search.readings()
   oldest = @count - kept.size
   if not (oldest <= start <= @count - @length) { return none }

@@ -17,11 +17,16 @@ pub fn Recent.new(capacity: Int) -> Recent<T> {
 pub fn Recent.items(self) -> [T] { @kept.last_items(@capacity) }
 
 pub fn Recent.push(edit self, take item: T) {
-  spec all = (old self).items() + [old item]
-
   claim @capacity == old @capacity
-  claim identical(@items(), all[max(0, all.size - @capacity)..])
+  claim identical(@items(), latest((old self).items() + [old item], @capacity))
 
   if @kept.size - @capacity >= @capacity { @kept.remove_range(0, @kept.size - @capacity) }
   @kept.push(item)
+}
+
+// The last `count` items, or all of them if there are fewer.
+pub spec fn latest<T: Exact>(items: [T], count: Int) -> [T] {
+  require count >= 0
+
+  items[max(0, items.size - count)..]
 }

@@ -1,6 +1,8 @@
 // Keeps the history, and finds the earlier stretch that's closest to the newest one.
 
 import ./products { Products }
+import ./recent { latest }
+import ./shape
 import ./stretches { Stretches }
 
 // A candidate is tied with the closest if it's no more than this farther.
@@ -28,7 +30,7 @@ pub fn Search.new(length: Int, history: Int) -> Search {
 // The reading has to be finite.
 pub fn Search.push(edit self, reading: F64) {
   claim @length() == (old self).length() and @history() == (old self).history()
-  claim @readings().size == min((old self).readings().size + 1, @history())
+  claim identical(@readings(), latest((old self).readings() + [reading], @history()))
 
   @stretches.push(reading)
   if @stretches.newest() >= 0 { @products.advance(@stretches) }
@@ -43,6 +45,7 @@ pub fn Search.nearest(self) -> Candidate {
   require @stretches.newest() >= @stretches.length
 
   claim 0 <= result.index <= @stretches.newest() - @length()
+  claim identical(result.distance, @distance_to(result.index))
 
   candidates = @stretches.newest() - @stretches.length + 1
   var best = @latest_tied_with(@compare(@products.likeliest()), candidates)
@@ -94,8 +97,16 @@ pub fn Search.readings(self) -> [F64] { @stretches.readings.items() }
 pub fn Search.is_newest_flat(self) -> Bool {
   require @stretches.newest() >= 0
 
+  claim result == shape.are_all_equal(latest(@readings(), @length()))
+
   @stretches.at(@stretches.newest()).scaling.is_flat
 }
 
 pub spec fn Search.length(self) -> Int { @stretches.length }
 pub spec fn Search.history(self) -> Int { @stretches.readings.capacity }
+
+pub spec fn Search.distance_to(self, index: Int) -> F64 {
+  require 0 <= index <= @readings().size - @length()
+
+  shape.between(latest(@readings(), @length()), @readings()[index..index + @length()])
+}
