@@ -68,6 +68,15 @@ pub type Profile {
   claim every found in @scored.items() { has_fair_precedent(found, @length, @history) }
   claim every found in @scored.items() { is_true_to(found, @stream, @length) }
 
+  // A match stays exactly as it was for as long as its stretch is in the history.
+  claim every method {
+    every found in (old self).scored.items() {
+      if found.start >= @count - @history {
+        identical(@scored.items().get(found.start - @first_scored()), some(found))
+      }
+    }
+  }
+
 spec fn Profile.first_scored(self) -> Int { max(@warm_up, @count - @history) }
 
 // The precedent ends before the stretch starts, and was in the history when the stretch ended.
@@ -150,6 +159,9 @@ export fn Profile.add(edit self, reading: F64) -> Match? fails NotFinite {
   }
 
   claim if succeeds and result is some(found) { is_true_to(found, @stream, @length) }
+  claim if succeeds {
+    @has_kept(if result is some(found) { [found] } else { [] }, old self)
+  }
 
   if not reading.is_finite() { fail NotFinite { position: @count } }
 
@@ -251,6 +263,11 @@ pub spec fn Profile.is_reportable(self, found: Match) -> Bool {
   found.start >= @warm_up
     and @count - @history <= found.start <= @count - @length
     and has_fair_precedent(found, @length, @history)
+}
+
+// The matches are those from before and then the new ones, less any that have left the history.
+pub spec fn Profile.has_kept(self, added: [Match], before: Profile) -> Bool {
+  identical(@scored.items(), latest(before.scored.items() + added, @history - @length + 1))
 }
 
 spec fn has_same_settings(a: Profile, b: Profile) -> Bool {
