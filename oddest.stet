@@ -185,6 +185,8 @@ export fn Profile.add(edit self, reading: F64) -> Match? fails NotFinite {
 
 // Adds each reading in turn, and returns the matches. If any isn't finite, none is added.
 export fn Profile.add_all(edit self, readings: [F64]) -> List<Match> fails NotFinite {
+  spec first_start = max(old @warm_up, old @count - old @length + 1)
+
   claim fails == readings.any(reading => not reading.is_finite())
   claim if fails { identical(self, old self) } else { @count == old @count + readings.size }
   claim has_same_settings(self, old self)
@@ -195,6 +197,18 @@ export fn Profile.add_all(edit self, readings: [F64]) -> List<Match> fails NotFi
     }
   }
 
+  // There's a match for each stretch that ends in the batch and starts after the warm-up, in order.
+  claim if succeeds { result.size == max(0, @count - @length + 1 - first_start) }
+  claim if succeeds {
+    every index, found in result { found.start == first_start + index }
+  }
+
+  claim if succeeds {
+    every found in result { is_true_to(found, @stream, @length) }
+  }
+
+  claim if succeeds { @has_kept(result, old self) }
+
   if readings.find_where(reading => not reading.is_finite()) is some(index) {
     fail NotFinite { position: @count + index }
   }
@@ -203,6 +217,11 @@ export fn Profile.add_all(edit self, readings: [F64]) -> List<Match> fails NotFi
   for index, reading in readings {
     invariant @count == old @count + index and has_same_settings(self, old self)
     invariant identical(@stream, old @stream + readings[..index])
+    invariant matches.size == max(0, @count - @length + 1 - first_start)
+    invariant every rank, found in matches { found.start == first_start + rank }
+    invariant every found in matches { has_fair_precedent(found, @length, @history) }
+    invariant every found in matches { is_true_to(found, @stream, @length) }
+    invariant @has_kept(matches, old self)
 
     if @add(reading) is some(found) { matches.push(found) }
   }

@@ -11,7 +11,7 @@ test "batches give the same matches as single readings" (signal: Signal, seed: I
   var batched = Profile.new(4, 40)
   first = batched.add_all(readings[..cut])
   expect first + batched.add_all(readings[cut..]) == expected
-  expect batched.count == 255
+  expect batched.count == 255 and batched.matches() == single.matches()
 }
 
 test "a batch with a bad reading adds nothing" {
