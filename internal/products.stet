@@ -62,9 +62,22 @@ pub type Products {
   claim are_in_step(@flat_bonus, @carry)
   claim @likeness.size == max(0, @stretch_count() - @length) and @errors.size == @likeness.size
   claim @peaks.size == @likeness.size.ceil_div(block_size)
+  claim every index, likeness in @likeness { not (likeness > @peaks[index / block_size]) }
 
 pub spec fn Products.capacity(self) -> Int { @carry.capacity }
 pub spec fn Products.stretch_count(self) -> Int { @carry.items().size }
+
+pub spec fn Products.reaches(self, index: Int, bar: F64) -> Bool {
+  0 <= index < @likeness.size and @likeness[index] >= bar
+}
+
+// No likeness is more than the tolerance below what direct comparison gives, and neither is a NaN.
+// This is all that the search needs of the products. It's tested, and not proved.
+pub spec fn Products.are_sound(self, stretches: Stretches) -> Bool {
+  every index in 0..=stretches.newest() - @length {
+    @reaches(index, @bar_for(stretches.distance_to(index)))
+  }
+}
 
 spec fn are_in_step(a: Recent<F64>, b: Recent<F64>) -> Bool {
   a.capacity == b.capacity and a.items().size == b.items().size
@@ -109,6 +122,11 @@ pub fn Products.advance(edit self, stretches: Stretches) {
 
   @peaks.clear()
   for from in 0..candidates by block_size {
+    invariant @peaks.size * block_size == from
+    invariant every index in 0..min(from, candidates) {
+      not (@likeness[index] > @peaks[index / block_size])
+    }
+
     to = min(from + block_size, candidates)
     earlier = Slides {
       leaving: @leaving.items()[from..to],
@@ -134,10 +152,15 @@ pub fn Products.contender_before(self, end: Int, bar: F64) -> Int? {
   require 0 <= end <= @likeness.size
 
   claim if result is some(index) { 0 <= index < end }
+  claim every index in (result else -1) + 1..end { not @reaches(index, bar) }
 
   for block in reverse 0..end.ceil_div(block_size) {
+    invariant every index in block * block_size..end { not @reaches(index, bar) }
+
     if @peaks[block] < bar { continue }
     for index in reverse block * block_size..min((block + 1) * block_size, end) {
+      invariant every later in index..end { not @reaches(later, bar) }
+
       if @likeness[index] >= bar { return index }
     }
   }
@@ -156,6 +179,10 @@ pub fn Products.likeliest(self) -> Int {
 
 // A candidate that's nearer than this distance has at least this likeness.
 pub fn Products.bar_for(self, distance: F64) -> F64 { likeness_at(distance) - @tolerance() }
+
+pub proof fn bar_falls_with_distance(products: Products, near: F64, far: F64) {
+  claim if 0.0 <= near <= far <= 3.0 { products.bar_for(near) >= products.bar_for(far) }
+}
 
 // How far a stored likeness may be from the true one.
 fn Products.tolerance(self) -> F64 { error_limit * F64.epsilon() * (8.0 + F64(@length).sqrt()) }
@@ -190,11 +217,19 @@ simd fn slide(edit likeness: [F64], edit errors: [F64], newest: Slide, earlier: 
   untrusted == 0
 }
 
-// None of the values may be a NaN.
 simd fn highest(values: [F64]) -> F64 {
+  claim every value in values { not (value > result) }
+
   var tops = [-F64.infinity(); lanes], at: Size = 0
   while at + lanes <= values.size {
+    invariant at % lanes == 0 and at <= values.size
+    invariant every top in tops { not top.is_nan() }
+    invariant every i in 0..at { not (values[i] > tops[i % lanes]) }
+
     for k in 0..lanes {
+      invariant every top in tops { not top.is_nan() }
+      invariant every i in 0..at + k { not (values[i] > tops[i % lanes]) }
+
       tops[k] = if values[at + k] > tops[k] { values[at + k] } else { tops[k] }
     }
 
@@ -202,11 +237,15 @@ simd fn highest(values: [F64]) -> F64 {
   }
 
   var top = -F64.infinity()
-  for value in tops {
+  for k, value in tops {
+    invariant not top.is_nan() and every i in 0..k { tops[i] <= top }
+
     top = if value > top { value } else { top }
   }
 
-  for value in values[at..] {
+  for k, value in values[at..] {
+    invariant not top.is_nan() and every i in 0..at + k { not (values[i] > top) }
+
     top = if value > top { value } else { top }
   }
 

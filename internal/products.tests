@@ -16,6 +16,9 @@ test "each product is within its estimated error of a direct comparison" {
       allowed = products.tolerance() * products.errors[index] / error_limit
       expect allowed <= products.tolerance()
       expect likeness.is_near(1.0 - distance * distance / 2.0, allowed)
+
+      // This is `are_sound`, which the search's proof takes as given.
+      expect likeness >= products.bar_for(distance)
     }
   }
 }

@@ -47,34 +47,107 @@ pub fn Search.nearest(self) -> Candidate {
   claim 0 <= result.index <= @stretches.newest() - @length()
   claim identical(result.distance, @distance_to(result.index))
 
+  // No candidate beats it by over a tie, and some candidate does beat all of the later ones.
+  claim if @is_sound() { @is_unbeaten_from(0, result) }
+  claim if @is_sound() {
+    any rival in 0..@candidates() { @beats_all_from(result.index + 1, rival) }
+  }
+
   candidates = @stretches.newest() - @stretches.length + 1
-  var best = @latest_tied_with(@compare(@products.likeliest()), candidates)
+  likeliest = @compare(@products.likeliest())
+  var best = @latest_tied_with(likeliest, candidates)
+  spec var strongest = likeliest.index
 
   // Every later candidate has lost, so `best` wins unless an earlier one beats it by over a tie.
   var end = best.index
   while best.distance > tie {
+    invariant 0 <= end <= best.index < candidates and 0 <= strongest < candidates
+    invariant identical(best.distance, @distance_to(best.index))
+    invariant if @is_sound() { @is_unbeaten_from(end, best) }
+    invariant if @is_sound() { @beats_all_from(best.index + 1, strongest) }
+    invariant if @is_sound() { best.distance <= @distance_to(strongest) + tie }
     decreases end
 
-    end = @products.contender_before(end, @products.bar_for(best.distance - tie)) else break
-    rival = @compare(end)
+    rival = @rival_before(end, best) else break
+    end = rival.index
     if rival.distance + 3.0 * tie < best.distance {
       // None of those in between beat `best`, so they're all too far to be tied with this one.
+      prove every other in end + 1..candidates {
+        if @is_sound() { rival.distance + tie < @distance_to(other) }
+      } by {
+        wide_win_has_no_ties(rival.distance, best.distance, @distance_to(other))
+      }
+
       best = rival
-    } else if rival.distance + tie < best.distance {
+    } else {
       best = @latest_tied_with(rival, best.index)
     }
+
+    spec strongest = rival.index
+    proof tied_with_itself(rival.distance)
   }
 
   best
+}
+
+// The latest candidate before `end` that beats `best` by over a tie.
+fn Search.rival_before(self, end: Int, best: Candidate) -> Candidate? {
+  require 0 <= end <= @stretches.newest() - @stretches.length + 1
+
+  claim if result is some(rival) {
+    0 <= rival.index < end
+      and identical(rival.distance, @distance_to(rival.index))
+      and rival.distance + tie < best.distance
+  }
+
+  claim if @is_sound() and 0.0 <= best.distance <= 2.0 {
+    every other in (result?.index else -1) + 1..end { best.distance <= @distance_to(other) + tie }
+  }
+
+  prove every other in 0..end {
+    if @is_sound() and 0.0 <= best.distance <= 2.0 and best.distance - tie < @distance_to(other) {
+      best.distance <= @distance_to(other) + tie
+    }
+  } by {
+    tie_changes_sides(best.distance, @distance_to(other))
+  }
+
+  var before = end
+  while @contender_before(before, best.distance - tie) is some(index) {
+    invariant 0 <= before <= end
+    invariant if @is_sound() and 0.0 <= best.distance <= 2.0 {
+      every other in before..end { best.distance <= @distance_to(other) + tie }
+    }
+
+    decreases before
+
+    rival = @compare(index)
+    if rival.distance + tie < best.distance { return rival }
+    before = index
+  }
+
+  none
 }
 
 // The latest candidate before `end` that `rival` doesn't beat by over a tie, which may be `rival`.
 fn Search.latest_tied_with(self, rival: Candidate, end: Int) -> Candidate {
   require 0 <= rival.index < end <= @stretches.newest() - @stretches.length + 1
 
+  proved require identical(rival.distance, @distance_to(rival.index))
+
+  claim rival.index <= result.index < end and identical(result.distance, @distance_to(result.index))
+  claim if @is_sound() { result.distance <= rival.distance + tie }
+  claim if @is_sound() {
+    every later in result.index + 1..end { rival.distance + tie < @distance_to(later) }
+  }
+
   var before = end
-  while @products.contender_before(before, @products.bar_for(rival.distance + tie)) is some(index)
-      and index > rival.index {
+  while @contender_before(before, rival.distance + tie) is some(index) and index > rival.index {
+    invariant rival.index < before <= end
+    invariant if @is_sound() {
+      every later in before..end { rival.distance + tie < @distance_to(later) }
+    }
+
     decreases before
 
     later = @compare(index)
@@ -85,8 +158,30 @@ fn Search.latest_tied_with(self, rival: Candidate, end: Int) -> Candidate {
   rival
 }
 
+// The latest candidate before `end` that the products can't show to be farther than `reach`.
+fn Search.contender_before(self, end: Int, reach: F64) -> Int? {
+  require 0 <= end <= @stretches.newest() - @stretches.length + 1
+
+  claim if result is some(index) { 0 <= index < end }
+  claim if @is_sound() and reach <= 3.0 {
+    every skipped in (result else -1) + 1..end { reach < @distance_to(skipped) }
+  }
+
+  prove every index in 0..end {
+    if @is_sound() and @distance_to(index) <= reach <= 3.0 {
+      @products.reaches(index, @products.bar_for(reach))
+    }
+  } by {
+    products.bar_falls_with_distance(@products, @stretches.distance_to(index), reach)
+  }
+
+  @products.contender_before(end, @products.bar_for(reach))
+}
+
 fn Search.compare(self, index: Int) -> Candidate {
   require 0 <= index <= @stretches.newest()
+
+  claim result.index == index and identical(result.distance, @distance_to(index))
 
   Candidate { index, distance: @stretches.distance_to(index) }
 }
@@ -106,7 +201,47 @@ pub spec fn Search.length(self) -> Int { @stretches.length }
 pub spec fn Search.history(self) -> Int { @stretches.readings.capacity }
 
 pub spec fn Search.distance_to(self, index: Int) -> F64 {
+  opaque
+
   require 0 <= index <= @readings().size - @length()
 
   shape.between(latest(@readings(), @length()), @readings()[index..index + @length()])
+}
+
+pub spec fn Search.is_sound(self) -> Bool {
+  opaque
+
+  claim if result {
+    every index in 0..@candidates() { 0.0 <= @distance_to(index) <= 2.0 }
+  }
+
+  @products.are_sound(@stretches)
+}
+
+pub spec fn Search.candidates(self) -> Int { @readings().size - 2 * @length() + 1 }
+
+spec fn Search.is_unbeaten_from(self, from: Int, best: Candidate) -> Bool {
+  require from >= 0
+
+  every other in from..@candidates() { best.distance <= @distance_to(other) + tie }
+}
+
+spec fn Search.beats_all_from(self, from: Int, rival: Int) -> Bool {
+  require from >= 0, 0 <= rival < @candidates()
+
+  every other in from..@candidates() { @distance_to(rival) + tie < @distance_to(other) }
+}
+
+proof fn wide_win_has_no_ties(rival: F64, best: F64, other: F64) {
+  claim if 0.0 <= rival <= 2.0 and 0.0 <= other <= 2.0 and rival + 3.0 * tie < best <= other + tie {
+    rival + tie < other
+  }
+}
+
+proof fn tie_changes_sides(a: F64, b: F64) {
+  claim if 0.0 <= a <= 2.0 and 0.0 <= b <= 2.0 and a - tie < b { a <= b + tie }
+}
+
+proof fn tied_with_itself(a: F64) {
+  claim if 0.0 <= a <= 2.0 { a <= a + tie }
 }
