@@ -6,11 +6,13 @@
 
 pub module
 
+part proofs/closest
+
 must only panic explicitly
 
 import ./internal/ranking
 import ./internal/recent { Recent, latest }
-import ./internal/search { Search }
+import ./internal/search { Candidate, Search }
 import ./internal/shape { are_all_equal }
 
 // A stretch, and the closest one that came before it.
@@ -56,6 +58,9 @@ pub type Profile {
   scored: Recent<Match>,
   // Every reading that has been accepted. It's only for claims, and takes no memory.
   pub readonly stream: ProofOnly<List<F64>> = proof_only([]),
+  // Whether the products' error estimate has held after every reading. It's only for claims too.
+  // That it's always true is tested, and not proved.
+  pub readonly estimate_has_held: ProofOnly<Bool> = proof_only(true),
 }
   claim 2 <= @length <= @warm_up <= @history - @length
   claim @search.length() == @length and @search.history() == @history
@@ -67,6 +72,9 @@ pub type Profile {
   claim every index, found in @scored.items() { found.start == @first_scored() + index }
   claim every found in @scored.items() { has_fair_precedent(found, @length, @history) }
   claim every found in @scored.items() { is_true_to(found, @stream, @length) }
+  claim if @estimate_has_held {
+    every found in @scored.items() { is_closest(found, @stream, @length, @history) }
+  }
 
   // A match stays exactly as it was for as long as its stretch is in the history.
   claim every method {
@@ -95,6 +103,40 @@ pub spec fn is_true_to(found: Match, stream: [F64], length: Int) -> Bool {
   precedent = stream[found.precedent..found.precedent + length]
   identical(found.score, direct_score(stretch, precedent))
     and found.is_flat == are_all_equal(stretch)
+}
+
+// Of the stretches that would be fair precedents, none is closer by more than a tie, and the later
+// ones aren't tied with the closest.
+pub spec fn is_closest(found: Match, stream: [F64], length: Int, history: Int) -> Bool {
+  opaque
+
+  first = max(0, found.start + length - history)
+  last = found.start - length
+  if not (0 < length <= Size.max_items()
+      and first <= found.precedent <= last
+      and found.start + length <= stream.size) {
+    return false
+  }
+
+  (every other in first..=last {
+    apart(stream, length, found.start, found.precedent)
+      <= apart(stream, length, found.start, other) + 1e-9
+  })
+    and any closest in first..=last {
+      every later in found.precedent + 1..=last {
+        apart(stream, length, found.start, closest) + 1e-9
+          < apart(stream, length, found.start, later)
+      }
+    }
+}
+
+// The distance between the shapes at two positions, on a scale from 0 to 2.
+spec fn apart(stream: [F64], length: Int, a: Int, b: Int) -> F64 {
+  opaque
+
+  require 0 < length <= Size.max_items(), 0 <= b <= a <= stream.size - length
+
+  shape.between(stream[a..a + length], stream[b..b + length])
 }
 
 pub spec fn direct_score(a: [F64], b: [F64]) -> F64 {
@@ -159,13 +201,25 @@ export fn Profile.add(edit self, reading: F64) -> Match? fails NotFinite {
   }
 
   claim if succeeds and result is some(found) { is_true_to(found, @stream, @length) }
+  claim if succeeds and result is some(found) and @estimate_has_held {
+    is_closest(found, @stream, @length, @history)
+  }
+
+  claim @estimate_has_held == (old @estimate_has_held and (fails or @search.is_sound()))
   claim if succeeds {
     @has_kept(if result is some(found) { [found] } else { [] }, old self)
   }
 
   if not reading.is_finite() { fail NotFinite { position: @count } }
 
+  prove every found in @scored.items() {
+    if @estimate_has_held { is_closest(found, @stream + [reading], @length, @history) }
+  } by {
+    later_readings_change_nothing(found, @stream, reading, @length, @history)
+  }
+
   @search.push(reading)
+  @estimate_has_held = proof_only(@estimate_has_held and @search.is_sound())
   @stream = proof_only(@stream + [reading])
   @count += 1
   start = @count - @length
@@ -179,6 +233,7 @@ export fn Profile.add(edit self, reading: F64) -> Match? fails NotFinite {
     is_flat: @search.is_newest_flat(),
   }
 
+  proof nearest_is_closest(@search, nearest, found, @stream)
   @scored.push(found)
   found
 }
@@ -207,6 +262,10 @@ export fn Profile.add_all(edit self, readings: [F64]) -> List<Match> fails NotFi
     every found in result { is_true_to(found, @stream, @length) }
   }
 
+  claim if succeeds and @estimate_has_held {
+    every found in result { is_closest(found, @stream, @length, @history) }
+  }
+
   claim if succeeds { @has_kept(result, old self) }
 
   if readings.find_where(reading => not reading.is_finite()) is some(index) {
@@ -222,6 +281,15 @@ export fn Profile.add_all(edit self, readings: [F64]) -> List<Match> fails NotFi
     invariant every found in matches { has_fair_precedent(found, @length, @history) }
     invariant every found in matches { is_true_to(found, @stream, @length) }
     invariant @has_kept(matches, old self)
+    invariant if @estimate_has_held {
+      every found in matches { is_closest(found, @stream, @length, @history) }
+    }
+
+    prove every found in matches {
+      if @estimate_has_held { is_closest(found, @stream + [reading], @length, @history) }
+    } by {
+      later_readings_change_nothing(found, @stream, reading, @length, @history)
+    }
 
     if @add(reading) is some(found) { matches.push(found) }
   }

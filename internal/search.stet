@@ -46,12 +46,7 @@ pub fn Search.nearest(self) -> Candidate {
 
   claim 0 <= result.index <= @stretches.newest() - @length()
   claim identical(result.distance, @distance_to(result.index))
-
-  // No candidate beats it by over a tie, and some candidate does beat all of the later ones.
-  claim if @is_sound() { @is_unbeaten_from(0, result) }
-  claim if @is_sound() {
-    any rival in 0..@candidates() { @beats_all_from(result.index + 1, rival) }
-  }
+  claim if @is_sound() { @is_nearest(result) }
 
   candidates = @stretches.newest() - @stretches.length + 1
   likeliest = @compare(@products.likeliest())
@@ -219,6 +214,14 @@ pub spec fn Search.is_sound(self) -> Bool {
 }
 
 pub spec fn Search.candidates(self) -> Int { @readings().size - 2 * @length() + 1 }
+
+// No candidate beats this one by over a tie, and some candidate does beat all of the later ones.
+pub spec fn Search.is_nearest(self, best: Candidate) -> Bool {
+  require best.index >= 0
+
+  @is_unbeaten_from(0, best)
+    and any rival in 0..@candidates() { @beats_all_from(best.index + 1, rival) }
+}
 
 spec fn Search.is_unbeaten_from(self, from: Int, best: Candidate) -> Bool {
   require from >= 0

@@ -1,0 +1,44 @@
+// Carries what the search proves about the history over to positions in the stream.
+
+part of oddest
+
+proof fn later_readings_change_nothing(
+  found: Match,
+  stream: [F64],
+  reading: F64,
+  length: Int,
+  history: Int,
+) {
+  claim if is_closest(found, stream, length, history) {
+    is_closest(found, stream + [reading], length, history)
+  }
+
+  if 0 < length <= Size.max_items() and found.start + length <= stream.size {
+    prove every other in 0..=found.start {
+      identical(
+        apart(stream + [reading], length, found.start, other),
+        apart(stream, length, found.start, other),
+      )
+    }
+  }
+}
+
+proof fn nearest_is_closest(search: Search, nearest: Candidate, found: Match, stream: [F64]) {
+  spec length = search.length()
+  spec oldest = stream.size - search.readings().size
+
+  require identical(search.readings(), latest(stream, search.history()))
+  require 0 <= nearest.index < search.candidates()
+  require identical(nearest.distance, search.distance_to(nearest.index))
+  require found.start == stream.size - length, found.precedent == oldest + nearest.index
+
+  claim if search.is_nearest(nearest) { is_closest(found, stream, length, search.history()) }
+
+  prove every index in 0..search.candidates() {
+    identical(search.distance_to(index), apart(stream, length, found.start, oldest + index))
+  }
+
+  prove every other in oldest..=found.start - length {
+    identical(search.distance_to(other - oldest), apart(stream, length, found.start, other))
+  }
+}
