@@ -139,7 +139,7 @@ pub fn Products.advance(edit self, stretches: Stretches) {
       for index in from..to {
         if is_trusted(@errors[index]) { continue }
         @likeness[index] = likeness_at(stretches.distance_to(index))
-        @errors[index] = F64(@length).sqrt()
+        @errors[index] = fresh_error(@length)
       }
     }
 
@@ -188,6 +188,9 @@ pub proof fn bar_falls_with_distance(products: Products, near: F64, far: F64) {
 fn Products.tolerance(self) -> F64 { error_limit * F64.epsilon() * (8.0 + F64(@length).sqrt()) }
 
 fn likeness_at(distance: F64) -> F64 { 1.0 - distance * distance / 2.0 }
+
+// The error of a product that has just come from a direct comparison.
+fn fresh_error(length: Int) -> F64 { F64(length).sqrt() }
 
 // This is false for a NaN.
 inline fn is_trusted(error: F64) -> Bool { error <= error_limit }

@@ -1,27 +1,92 @@
+import /tests/patterns { Pattern }
 import /tests/signals { Signal }
+import ./shape { Scaling }
 
 // The search is only right if this holds, and its own tests would notice only in a near tie.
-test "each product is within its estimated error of a direct comparison" {
-  set_time_limit(120s)
-  length = each(2, 3, 16, 400)
-  var stretches = Stretches.new(length, 2 * length + 4), products = Products.new(length, length + 5)
-  for reading in signals.generate(each(Signal.all), 2 * length + 600, 3) {
+fn Products.check(self, likeness: F64, error: F64, distance: F64) {
+  allowed = @tolerance() * error / error_limit
+  expect allowed <= @tolerance()
+  expect likeness.is_near(1.0 - distance * distance / 2.0, allowed)
+
+  // This is `are_sound`, which the search's proof takes as given.
+  expect likeness >= @bar_for(distance)
+}
+
+// Checks every product after every reading, in a history that has room for that many candidates.
+fn check_products(readings: [F64], length: Int, candidates: Int) {
+  var stretches = Stretches.new(length, 2 * length + candidates - 1)
+  var products = Products.new(length, length + candidates)
+  for reading in readings {
     stretches.push(reading)
     if stretches.newest() < 0 { continue }
     products.advance(stretches)
 
     expect products.likeness.size == max(0, stretches.newest() - length + 1)
     for index, likeness in products.likeness {
-      distance = stretches.distance_to(index)
-      allowed = products.tolerance() * products.errors[index] / error_limit
-      expect allowed <= products.tolerance()
-      expect likeness.is_near(1.0 - distance * distance / 2.0, allowed)
-
-      // This is `are_sound`, which the search's proof takes as given.
-      expect likeness >= products.bar_for(distance)
+      products.check(likeness, products.errors[index], stretches.distance_to(index))
     }
   }
 }
+
+test "each product is within its estimated error of a direct comparison" {
+  set_time_limit(120s)
+  length = each(2, 3, 16, 400, 2000)
+  check_products(signals.generate(each(Signal.all), 2 * length + 600, 3), length, 5)
+}
+
+type Length = Int where 2 <= it <= 6
+
+test "the estimate holds for any finite floats" (values: [F64; 60], length: Length) {
+  check_products(values.filter(value => value.is_finite()), length, 20)
+}
+
+test "the estimate holds in every block of candidates" {
+  set_time_limit(120s)
+  check_products(signals.generate(each(Signal.all), 700, 3), 5, 2 * block_size + 3)
+}
+
+test "the estimate holds while events pass through long stretches" {
+  set_time_limit(120s)
+  length = each(50, 2000)
+  check_products(patterns.generate(each(Pattern.all), 4 * length + 20, length), length, 5)
+}
+
+// Filling a history takes time in proportion to the square of the length, so this follows one pair,
+// from a fresh product, while one event leaves it and the next one enters.
+test "the estimate holds for a pair of up to a million readings" {
+  set_time_limit(120s)
+  length = each(30_000, 1_000_000)
+  steps = patterns.first_event + 5
+  lag = length + 2
+  readings = patterns.generate(each(Pattern.all), lag + length + steps, length)
+  products = Products.new(length, length + 1)
+
+  var earlier = stretch_of(readings[..length]), newest = stretch_of(readings[lag..lag + length])
+  var likeness = [likeness_at(shape.distance(newest, earlier))], errors = [fresh_error(length)]
+  for start in 1..=steps {
+    next_earlier = stretch_of(readings[start..start + length])
+    next_newest = stretch_of(readings[lag + start..lag + start + length])
+    step = Slide.between(earlier, next_earlier)
+    is_kept = slide(edit likeness, edit errors, Slide.between(newest, next_newest), Slides {
+      leaving: [step.leaving],
+      entering: [step.entering],
+      carry: [step.carry],
+      flat_bonus: [step.flat_bonus],
+    })
+
+    earlier = next_earlier
+    newest = next_newest
+    distance = shape.distance(newest, earlier)
+    if not is_kept {
+      likeness = [likeness_at(distance)]
+      errors = [fresh_error(length)]
+    }
+
+    products.check(likeness[0], errors[0], distance)
+  }
+}
+
+fn stretch_of(readings: [F64]) -> Stretch { Stretch { readings, scaling: Scaling.of(readings) } }
 
 test "an ordinary stream needs no direct comparisons once its pairs have started" {
   var stretches = Stretches.new(16, 55), products = Products.new(16, 40)

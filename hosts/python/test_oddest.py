@@ -71,6 +71,12 @@ class Scores(unittest.TestCase):
         readings = [math.sin(i / 20) + rng.gauss(0, 0.1) for i in range(100_000)]
         self.check(readings, 100, 10_000, samples=2)
 
+    def test_long_stretches(self):
+        for name, reading in STREAMS.items():
+            with self.subTest(name):
+                rng = random.Random(name)
+                self.check([reading(rng, i) for i in range(60_000)], 10_000, 20_030, samples=1)
+
 
 class Failures(unittest.TestCase):
     def test_a_bad_setting(self):
