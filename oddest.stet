@@ -192,6 +192,7 @@ export fn Profile.new(length: Int, history: Int, warm_up: Int? = none) -> Profil
 // Adds a reading, and scores the stretch that ends with it. Returns none during the warm-up.
 export fn Profile.add(edit self, reading: F64) -> Match? fails NotFinite {
   claim fails == not reading.is_finite()
+  claim if fails { fails NotFinite { position } and position == @count }
   claim if fails { identical(self, old self) } else { @count == old @count + 1 }
   claim has_same_settings(self, old self)
   claim if succeeds { identical(@stream, old @stream + [reading]) }
@@ -243,6 +244,11 @@ export fn Profile.add_all(edit self, readings: [F64]) -> List<Match> fails NotFi
   spec first_start = max(old @warm_up, old @count - old @length + 1)
 
   claim fails == readings.any(reading => not reading.is_finite())
+  claim if fails {
+    fails NotFinite { position }
+      and readings.find_where(reading => not reading.is_finite()) == position - @count
+  }
+
   claim if fails { identical(self, old self) } else { @count == old @count + readings.size }
   claim has_same_settings(self, old self)
   claim if succeeds { identical(@stream, old @stream + readings) }

@@ -62,6 +62,8 @@ pub spec fn passes_none_over(listed: [Match], matches: [Match], length: Int, ord
 }
 
 spec fn beats(a: Match, b: Match, order: Order) -> Bool {
+  if a.score == b.score { return a.start > b.start }
+
   match order {
     :highest_first => a.score > b.score
     :lowest_first => a.score < b.score
