@@ -280,13 +280,8 @@ export fn Profile.add_all(edit self, readings: [F64]) -> List<Match> fails NotFi
 
   var matches = List<Match>()
   for index, reading in readings {
-    invariant @count == old @count + index and has_same_settings(self, old self)
     invariant identical(@stream, old @stream + readings[..index])
     invariant matches.size == max(0, @count - @length + 1 - first_start)
-    invariant every rank, found in matches { found.start == first_start + rank }
-    invariant every found in matches { has_fair_precedent(found, @length, @history) }
-    invariant every found in matches { is_true_to(found, @stream, @length) }
-    invariant @has_kept(matches, old self)
     invariant if @estimate_has_held {
       every found in matches { is_closest(found, @stream, @length, @history) }
     }

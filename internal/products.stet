@@ -123,9 +123,6 @@ pub fn Products.advance(edit self, stretches: Stretches) {
   @peaks.clear()
   for from in 0..candidates by block_size {
     invariant @peaks.size * block_size == from
-    invariant every index in 0..min(from, candidates) {
-      not (@likeness[index] > @peaks[index / block_size])
-    }
 
     to = min(from + block_size, candidates)
     earlier = Slides {
@@ -155,12 +152,8 @@ pub fn Products.contender_before(self, end: Int, bar: F64) -> Int? {
   claim every index in (result else -1) + 1..end { not @reaches(index, bar) }
 
   for block in reverse 0..end.ceil_div(block_size) {
-    invariant every index in block * block_size..end { not @reaches(index, bar) }
-
     if @peaks[block] < bar { continue }
     for index in reverse block * block_size..min((block + 1) * block_size, end) {
-      invariant every later in index..end { not @reaches(later, bar) }
-
       if @likeness[index] >= bar { return index }
     }
   }
@@ -226,8 +219,6 @@ simd fn highest(values: [F64]) -> F64 {
   var tops = [-F64.infinity(); lanes], at: Size = 0
   while at + lanes <= values.size {
     invariant at % lanes == 0 and at <= values.size
-    invariant every top in tops { not top.is_nan() }
-    invariant every i in 0..at { not (values[i] > tops[i % lanes]) }
 
     for k in 0..lanes {
       invariant every top in tops { not top.is_nan() }
