@@ -57,7 +57,7 @@ test "the estimate holds for a pair of up to a million readings" {
   set_time_limit(120s)
   length = each(30_000, 1_000_000)
   steps = patterns.first_event + 5
-  lag = length + 2
+  lag = length + each(0..=2)
   readings = patterns.generate(each(Pattern.all), lag + length + steps, length)
   products = Products.new(length, length + 1)
 
