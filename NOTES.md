@@ -14,6 +14,8 @@
 5. Nothing is scored or listed before enough history exists.
 6. Memory is bounded by the history, however many readings go in.
 7. A reading that's refused changes nothing.
+8. A match is kept exactly as it was returned, for as long as its stretch is in the history.
+9. The precedent is the latest of the stretches that are tied for closest.
 
 ## Other rules
 - In both lists, stretches with equal scores are taken latest first.

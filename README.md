@@ -46,13 +46,25 @@ Other languages get the same calls. For Python, `stet build --lib python oddest.
 ## Cost
 A reading takes time in proportion to the history, since running dot products rule out nearly every candidate and only the rest are compared directly. With a length of 100 and a history of 10,000, that was about 10 µs on one core of a Xeon server. The worst case is history × length, for a stream whose stretches are all nearly but not exactly one shape, such as a ramp with very slight jitter. At the same sizes that took about 300 µs. bench/main.stet times both.
 
-Memory is roughly 200 bytes for each reading of history. A list takes time in proportion to the history for each stretch in it.
+Memory is roughly 250 bytes for each reading of history. A list takes time in proportion to the history for each stretch in it.
 
 ## What's proved
 - The precedent that's reported ends before its stretch starts, and was in the history when that stretch ended.
-- `add` returns a match exactly when the warm-up is over, and no stretch that started during the warm-up is ever returned or listed.
-- Listed stretches are in the history and never overlap. A stretch with a better score is only passed over if it overlaps one that's higher in the list, and a list is only short if nothing more would fit.
-- A reading or a batch is refused exactly when it has a NaN or an infinity, and then nothing changes.
+- A score is exactly what the package's direct comparison gives for the readings at the match's two positions, however long the stream has run. It's never negative, infinite or over 2√length, where it's capped against rounding.
+- `is_flat` is true exactly when the stretch's readings are all equal. The score is exactly 0 if the stretch and its precedent are both flat, and exactly √length if just one is.
+- `add` returns a match exactly when the warm-up is over. `add_all` returns one for each stretch that ends in the batch and starts after the warm-up, in order. No stretch that started during the warm-up is ever returned or listed.
+- `matches` holds exactly what those calls returned, unchanged, for as long as each stretch is in the history. The lists are drawn from those matches.
+- Listed stretches never overlap. A stretch with a better score, or a later one with the same score, is only passed over if it overlaps one that's higher in the list, or if it's flat and the list is `most_repeated`. A list is only short if nothing more would fit.
+- `stretch` returns the readings that were added at those positions, and none exactly when they aren't all in the history.
+- A reading or a batch is refused exactly when it has a NaN or an infinity. Then nothing changes, and the failure gives the first such reading's position.
 - The number of items that a profile stores is bounded by its history, and no index goes out of range.
 
-**The scores themselves are only tested:** that each is the distance to its precedent, that the precedent is the closest, the rule for flat stretches, and the rules for ties. The tests compare them with a plain search, and from Python with exact arithmetic, on streams with huge spikes, high levels, extreme scales, near ties and long runs. It's also only tested that `add_all` and `matches` give the same matches as `add`, and that `stretch` gives the right readings.
+**One proof has a condition.** The precedent is the latest of the stretches that are tied for closest, *provided that the running products have stayed within their error estimate.* If they didn't, a score could be too high, though it would still be the distance to the precedent that's reported.
+
+## What's only tested
+- **That the error estimate holds.** Every product is compared with a direct comparison after every reading, at lengths from 2 to 2,000. Single pairs are followed for a few readings at lengths of 30,000 and 1,000,000. Nothing checks the estimate at run time.
+- **That direct comparison is right,** when neither stretch is flat: that it gives the Euclidean distance within rounding, and never a NaN. The claims share that arithmetic, in internal/shape.stet, with the code.
+
+The whole package is also compared with a plain search, which checks ties to within 1e-13 × √length, and from Python with exact arithmetic, at lengths up to 10,000. The streams have huge spikes, high levels, extreme scales, near ties and long runs.
+
+One limit is checked at run time: `add` panics if the count of readings would pass 2^56.

@@ -235,6 +235,7 @@ spec fn Search.beats_all_from(self, from: Int, rival: Int) -> Bool {
   every other in from..@candidates() { @distance_to(rival) + tie < @distance_to(other) }
 }
 
+// These three are plain for real numbers. They say that rounding doesn't spoil them.
 proof fn wide_win_has_no_ties(rival: F64, best: F64, other: F64) {
   claim if 0.0 <= rival <= 2.0 and 0.0 <= other <= 2.0 and rival + 3.0 * tie < best <= other + tie {
     rival + tie < other
