@@ -53,12 +53,9 @@ test "the estimate holds while events pass through long stretches" {
 
 // Filling a history takes time in proportion to the square of the length, so this follows one pair,
 // from a fresh product, while one event leaves it and the next one enters.
-test "the estimate holds for a pair of up to a million readings" {
-  set_time_limit(120s)
-  length = each(30_000, 1_000_000)
+fn check_pair(pattern: Pattern, length: Int, lag: Int) {
   steps = patterns.first_event + 5
-  lag = length + each(0..=2)
-  readings = patterns.generate(each(Pattern.all), lag + length + steps, length)
+  readings = patterns.generate(pattern, lag + length + steps, length)
   products = Products.new(length, length + 1)
 
   var earlier = stretch_of(readings[..length]), newest = stretch_of(readings[lag..lag + length])
@@ -87,6 +84,19 @@ test "the estimate holds for a pair of up to a million readings" {
 }
 
 fn stretch_of(readings: [F64]) -> Stretch { Stretch { readings, scaling: Scaling.of(readings) } }
+
+test "the estimate holds for a pair of up to a million readings" {
+  set_time_limit(120s)
+  length = each(30_000, 1_000_000)
+  check_pair(each(Pattern.all), length, lag: length + each(0..=2))
+}
+
+// The product restarts from a flat stretch with almost no error, while direct comparison adds a
+// million tiny terms to a large one.
+test "the estimate holds when one long stretch starts with a blip and the other ends with one" {
+  set_time_limit(120s)
+  check_pair(:blip, 1_000_000, lag: 1_000_005)
+}
 
 test "an ordinary stream needs no direct comparisons once its pairs have started" {
   var stretches = Stretches.new(16, 55), products = Products.new(16, 40)
