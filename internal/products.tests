@@ -51,16 +51,17 @@ test "the estimate holds while events pass through long stretches" {
   check_products(patterns.generate(each(Pattern.all), 4 * length + 20, length), length, 5)
 }
 
+const pair_steps = patterns.first_event + 5
+
 // Filling a history takes time in proportion to the square of the length, so this follows one pair,
 // from a fresh product, while one event leaves it and the next one enters.
 fn check_pair(pattern: Pattern, length: Int, lag: Int) {
-  steps = patterns.first_event + 5
-  readings = patterns.generate(pattern, lag + length + steps, length)
+  readings = patterns.generate(pattern, lag + length + pair_steps, length)
   products = Products.new(length, length + 1)
 
   var earlier = stretch_of(readings[..length]), newest = stretch_of(readings[lag..lag + length])
   var likeness = [likeness_at(shape.distance(newest, earlier))], errors = [fresh_error(length)]
-  for start in 1..=steps {
+  for start in 1..=pair_steps {
     next_earlier = stretch_of(readings[start..start + length])
     next_newest = stretch_of(readings[lag + start..lag + start + length])
     step = Slide.between(earlier, next_earlier)
@@ -85,10 +86,11 @@ fn check_pair(pattern: Pattern, length: Int, lag: Int) {
 
 fn stretch_of(readings: [F64]) -> Stretch { Stretch { readings, scaling: Scaling.of(readings) } }
 
+// The lags move one stretch's events past the other's, a reading at a time.
 test "the estimate holds for a pair of up to a million readings" {
   set_time_limit(120s)
   length = each(30_000, 1_000_000)
-  check_pair(each(Pattern.all), length, lag: length + each(0..=2))
+  check_pair(each(Pattern.all), length, lag: length + each(0..=pair_steps))
 }
 
 // The product restarts from a flat stretch with almost no error, while direct comparison adds a
