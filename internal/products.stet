@@ -177,8 +177,10 @@ pub proof fn bar_falls_with_distance(products: Products, near: F64, far: F64) {
   claim if 0.0 <= near <= far <= 3.0 { products.bar_for(near) >= products.bar_for(far) }
 }
 
-// How far a stored likeness may be from the true one.
-fn Products.tolerance(self) -> F64 { error_limit * F64.epsilon() * (8.0 + F64(@length).sqrt()) }
+// How far a stored likeness may be from that of a direct comparison, which has its own error.
+fn Products.tolerance(self) -> F64 { (error_limit + fresh_error(@length)) * error_unit(@length) }
+
+fn error_unit(length: Int) -> F64 { F64.epsilon() * (8.0 + F64(length).sqrt()) }
 
 fn likeness_at(distance: F64) -> F64 { 1.0 - distance * distance / 2.0 }
 

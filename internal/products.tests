@@ -4,7 +4,7 @@ import ./shape { Scaling }
 
 // The search is only right if this holds, and its own tests would notice only in a near tie.
 fn Products.check(self, likeness: F64, error: F64, distance: F64) {
-  allowed = @tolerance() * error / error_limit
+  allowed = error * error_unit(@length)
   expect allowed <= @tolerance()
   expect likeness.is_near(1.0 - distance * distance / 2.0, allowed)
 
@@ -80,7 +80,8 @@ fn check_pair(pattern: Pattern, length: Int, lag: Int) {
       errors = [fresh_error(length)]
     }
 
-    products.check(likeness[0], errors[0], distance)
+    // At these lengths, direct comparison can round by more than the product has.
+    products.check(likeness[0], errors[0] + fresh_error(length), distance)
   }
 }
 
