@@ -61,6 +61,8 @@ pub type Profile {
   // Whether the products' error estimate has held after every reading. It's only for claims too.
   // That it's always true is tested, and not proved.
   pub readonly estimate_has_held: ProofOnly<Bool> = proof_only(true),
+  // The search as it was after the first reading that broke the estimate, or else the latest.
+  witness: ProofOnly<Search?> = proof_only(none),
 }
   claim 2 <= @length <= @warm_up <= @history - @length
   claim @search.length() == @length and @search.history() == @history
@@ -75,6 +77,9 @@ pub type Profile {
   claim if @estimate_has_held {
     every found in @scored.items() { is_closest(found, @stream, @length, @history) }
   }
+
+  // Only products that really were unsound can excuse a match from being the closest.
+  claim @estimate_has_held or (@witness is some(search) and not search.is_sound())
 
   // A match stays exactly as it was for as long as its stretch is in the history.
   claim every method {
@@ -168,6 +173,7 @@ export fn Profile.new(length: Int, history: Int, warm_up: Int? = none) -> Profil
   claim succeeds == (2 <= length <= wanted <= history - length)
   claim if succeeds { result.length == length and result.history == history }
   claim if succeeds { result.warm_up == wanted and result.count == 0 }
+  claim if succeeds { result.estimate_has_held }
 
   if length < 2 { fail :length_too_short }
   if history / 2 < length { fail :history_too_short }
@@ -220,6 +226,7 @@ export fn Profile.add(edit self, reading: F64) -> Match? fails NotFinite {
   }
 
   @search.push(reading)
+  @witness = proof_only(if @estimate_has_held { some(@search) } else { @witness })
   @estimate_has_held = proof_only(@estimate_has_held and @search.is_sound())
   @stream = proof_only(@stream + [reading])
   @count += 1
