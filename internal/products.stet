@@ -75,7 +75,7 @@ pub spec fn Products.reaches(self, index: Int, bar: F64) -> Bool {
 // This is all that the search needs of the products. It's tested, and not proved.
 pub spec fn Products.are_sound(self, stretches: Stretches) -> Bool {
   every index in 0..=stretches.newest() - @length {
-    @reaches(index, @bar_for(stretches.distance_to(index)))
+    @reaches(index, likeness_at(stretches.distance_to(index)) - @tolerance())
   }
 }
 

@@ -8,7 +8,7 @@ fn Products.check(self, likeness: F64, error: F64, distance: F64) {
   expect allowed <= @tolerance()
   expect likeness.is_near(1.0 - distance * distance / 2.0, allowed)
 
-  // This is `are_sound`, which the search's proof takes as given.
+  // The search must never rule out a candidate at its own distance.
   expect likeness >= @bar_for(distance)
 }
 
