@@ -62,6 +62,7 @@ pub type Products {
   claim are_in_step(@flat_bonus, @carry)
   claim @likeness.size == max(0, @stretch_count() - @length) and @errors.size == @likeness.size
   claim @peaks.size == @likeness.size.ceil_div(block_size)
+  claim every peak in @peaks { not peak.is_nan() }
   claim every index, likeness in @likeness { not (likeness > @peaks[index / block_size]) }
 
 pub spec fn Products.capacity(self) -> Int { @carry.capacity }
@@ -148,7 +149,7 @@ pub fn Products.advance(edit self, stretches: Stretches) {
 pub fn Products.contender_before(self, end: Int, bar: F64) -> Int? {
   require 0 <= end <= @likeness.size
 
-  claim if result is some(index) { 0 <= index < end }
+  claim if result is some(index) { 0 <= index < end and @reaches(index, bar) }
   claim every index in (result else -1) + 1..end { not @reaches(index, bar) }
 
   for block in reverse 0..end.ceil_div(block_size) {
@@ -161,13 +162,16 @@ pub fn Products.contender_before(self, end: Int, bar: F64) -> Int? {
   none
 }
 
-// The candidate with the highest likeness. It's only where a search starts, so any would do.
+// The candidate with the highest likeness. A search that starts there has the least left to
+// compare.
 pub fn Products.likeliest(self) -> Int {
   require @likeness.size > 0
 
   claim 0 <= result < @likeness.size
+  claim every likeness in @likeness { not (likeness > @likeness[result]) }
 
-  @contender_before(@likeness.size, highest(@peaks)) else 0
+  @contender_before(@likeness.size, highest(@peaks))
+    else panic("each peak is a candidate's likeness")
 }
 
 // A candidate that's nearer than this distance has at least this likeness.
@@ -216,7 +220,7 @@ simd fn slide(edit likeness: [F64], edit errors: [F64], newest: Slide, earlier: 
 }
 
 simd fn highest(values: [F64]) -> F64 {
-  claim every value in values { not (value > result) }
+  claim not result.is_nan() and every value in values { not (value > result) }
 
   var tops = [-F64.infinity(); lanes], at: Size = 0
   while at + lanes <= values.size {
