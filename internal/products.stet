@@ -149,7 +149,8 @@ pub fn Products.advance(edit self, stretches: Stretches) {
 pub fn Products.contender_before(self, end: Int, bar: F64) -> Int? {
   require 0 <= end <= @likeness.size
 
-  claim if result is some(index) { 0 <= index < end and @reaches(index, bar) }
+  claim if result is some(index) { 0 <= index < end }
+  claim if result is some(index) { @reaches(index, bar) }
   claim every index in (result else -1) + 1..end { not @reaches(index, bar) }
 
   for block in reverse 0..end.ceil_div(block_size) {
