@@ -26,11 +26,16 @@ fn generate(stream: Stream, size: Size) -> List<F64> {
   readings
 }
 
+fn usage() -> u8 {
+  Log.line("usage: bench LENGTH HISTORY READINGS")
+  2
+}
+
 fn main() -> u8 {
-  [some(length), some(history), some(size)] = Env.args().map(arg => arg.to_int()) else {
-    Log.line("usage: bench LENGTH HISTORY READINGS")
-    return 2
-  }
+  [some(length), some(history), some(size)] =
+    Env.args().map(arg => arg.to_int()) else return usage()
+
+  if size == 0 or Size.of(size) is none { return usage() }
 
   for stream in Stream.all {
     readings = generate(stream, size)
