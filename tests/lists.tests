@@ -38,6 +38,30 @@ test "a stream that's all flat has no repeats, and only oddities that score 0" {
     == [(10, 0.0), (8, 0.0), (6, 0.0)]
 }
 
+test "an idle spell caps the scores, so a later, milder fault is listed above a worse one" {
+  var readings = List.filled_by(400, i => (tau * F64(i) / 20.0).sin())
+  for i in 200..220 {
+    readings[i] = if i % 2 == 0 { 1.0 } else { -1.0 }
+  }
+
+  for i in 300..320 {
+    readings[i] = 0.3 * readings[i] + if i % 4 < 2 { 0.5 } else { -0.5 }
+  }
+
+  expect fed(20, 400, readings).oddest(2).map(found => found.start < 250) == [true, false]
+
+  for i in 0..20 { readings[i] = 0.0 }
+  capped = fed(20, 400, readings).oddest(2)
+  expect capped.map(found => found.start < 250) == [false, true]
+  expect capped.all(found => found.precedent == 0 and found.score == F64(20).sqrt())
+}
+
+test "if nothing has repeated, a lone blip tops both lists" {
+  profile = fed(4, 100, List.filled_by(60, i => if i == 40 { 1.0 } else { 0.0 }))
+  blip = Match { start: 40, precedent: 36, score: 2.0, is_flat: false }
+  expect profile.oddest(1) == [blip] and profile.most_repeated(1) == [blip]
+}
+
 test "the lists are empty until the warm-up is over" {
   readings = signals.generate(:noise, 25, 1)
   early = fed(5, 100, readings[..each(0..25)])
