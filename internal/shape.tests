@@ -35,3 +35,14 @@ test "rounding never takes opposite shapes more than 2 apart" (steps: [i8; 7]) {
   readings = steps[..each(2..=7)].map(step => F64(step))
   expect between(readings, readings.map(x => -x)) <= 2.0
 }
+
+// Rounding builds up fastest when many equal, tiny terms are added to a large one.
+test "two blips in a million readings are the distance apart that algebra gives" {
+  set_time_limit(120s)
+  size = 1_000_000
+  (level, height) = each((0.1, 0.7), (0.9, 0.0), (1e12, 1e12 + 1.0), (5e-324, F64.max_value()))
+  other = each(1, size / 2, size - 1)
+  a = List.filled_by(size, i => if i == 0 { height } else { level })
+  b = List.filled_by(size, i => if i == other { height } else { level })
+  expect between(a, b).is_near((2.0 + 2.0 / F64(size - 1)).sqrt(), 1e-11)
+}
