@@ -37,16 +37,17 @@ Other languages get the same calls. For Python, `stet build --lib python oddest.
 
 ## Reading the answers
 - **Positions** count readings from 0, from the start of the stream.
-- **A score** is the Euclidean distance once both stretches have mean 0 and standard deviation 1. It runs from 0 to 2√length. Every stretch whose distance is within 1e-9 × √length of the smallest is tied for closest, and the latest of them is the precedent.
+- **A score** is the Euclidean distance once both stretches have mean 0 and standard deviation 1. It runs from 0 to 2√length. Every stretch whose distance is within 1e-9 × √length of the smallest is tied for closest, and the latest of them is the precedent. So a score can be that much over the smallest distance.
 - **A stretch is flat** if all of its readings are equal. Two flat stretches are 0 apart, and a flat one is √length from any other. Any movement at all is a shape, so if an idle sensor jitters, replace its readings with a constant.
+- **An idle spell caps the scores.** While a flat stretch could be the precedent, no score is over √length, and faults that would have scored more are listed latest first. So set an alarm below √length.
 - **The warm-up** is how many readings must come before a stretch for it to be scored, from `length` to `history - length`. The default is four lengths, or as many as fit. Make it at least one whole cycle plus a length, or parts of the first cycle will look new.
 - **A fault is only new once.** If it happens again within the history, the first time is its precedent.
-- **The lists are rankings.** If nothing odd has happened, `oddest` still lists the least ordinary stretches, so look at their scores.
+- **The lists are rankings.** If nothing odd has happened, `oddest` still lists the least ordinary stretches, and if nothing has repeated, `most_repeated` still lists the least new. So look at their scores.
 
 ## Cost
-A reading takes time in proportion to the history, since running dot products rule out nearly every candidate and only the rest are compared directly. With a length of 100 and a history of 10,000, that was about 10 µs on one core of a Xeon server. The worst case is history × length, for a stream whose stretches are all nearly but not exactly one shape, such as a ramp with very slight jitter. At the same sizes that took about 300 µs. bench/main.stet times both.
+A reading takes time in proportion to the history, since running dot products rule out nearly every candidate and only the rest are compared directly. With a length of 100 and a history of 10,000, that was about 10 µs on one core of a Xeon server. The worst case is history × length, for a stream whose stretches are all nearly but not exactly one shape, such as a ramp with very slight jitter, or a very slow wave with no noise. At the same sizes that took about 300 µs. bench/main.stet times both.
 
-Memory is roughly 250 bytes for each reading of history. A list takes time in proportion to the history for each stretch in it.
+Memory is roughly 300 bytes for each reading of history. A list takes time in proportion to the history for each stretch in it.
 
 ## What's proved
 - The precedent that's reported ends before its stretch starts, and was in the history when that stretch ended.
@@ -59,12 +60,13 @@ Memory is roughly 250 bytes for each reading of history. A list takes time in pr
 - A reading or a batch is refused exactly when it has a NaN or an infinity. Then nothing changes, and the failure gives the first such reading's position.
 - The number of items that a profile stores is bounded by its history, and no index goes out of range.
 
-**One proof has a condition.** The precedent is the latest of the stretches that are tied for closest, *provided that the running products have stayed within their error estimate.* If they didn't, a score could be too high, though it would still be the distance to the precedent that's reported.
+**One proof has a condition.** The precedent is the latest of the stretches that are tied for closest, *provided that the running products have stayed within their error estimate.* The proof takes the estimate's size from the code. If they strayed beyond it, a score could be too high, though it would still be the distance to the precedent that's reported.
 
 ## What's only tested
-- **That the error estimate holds.** Every product is compared with a direct comparison after every reading, at lengths from 2 to 2,000. Single pairs are followed for a few readings at lengths of 30,000 and 1,000,000. Nothing checks the estimate at run time.
-- **That direct comparison is right,** when neither stretch is flat: that it gives the Euclidean distance within rounding, and never a NaN. The claims share that arithmetic, in internal/shape.stet, with the code.
+- **That the error estimate holds.** Every product is compared with a direct comparison after every reading, at lengths from 2 to 2,000. Single pairs are followed for a few readings at lengths of 30,000 and 1,000,000. The proof's own condition is also tried on a real search, at short lengths. Nothing checks the estimate at run time.
+- **That direct comparison is right,** when neither stretch is flat: that it gives the Euclidean distance within rounding, and never a NaN. The claims share that arithmetic, in internal/shape.stet, with the code. Its rounding grows with the length, and is tested to 1e-11 × √length at a length of 1,000,000.
+- **That the products save work.** On noisy streams, they rule out every candidate but the closest.
 
 The whole package is also compared with a plain search, which checks ties to within 1e-13 × √length, and from Python with exact arithmetic, at lengths up to 10,000. The streams have huge spikes, high levels, extreme scales, near ties and long runs.
 
-One limit is checked at run time: `add` panics if the count of readings would pass 2^56.
+One limit is checked at run time: `add` panics if the count of readings would pass 2^56. It would also panic if the search found no highest product to start from, which only a bug in the package could cause.

@@ -338,6 +338,7 @@ export fn Profile.oddest(self, count: Size) -> List<Match> {
 
 // Up to `count` of the matches, lowest score first. Each is the most faithful repeat that overlaps
 // none before it in the list. Flat stretches are left out, or an idle spell would fill the list.
+// If nothing has repeated, they're just the least new, so look at the scores.
 export fn Profile.most_repeated(self, count: Size) -> List<Match> {
   spec shaped = @matches().filter(found => not found.is_flat)
 
