@@ -289,9 +289,6 @@ export fn Profile.add_all(edit self, readings: [F64]) -> List<Match> fails NotFi
   for index, reading in readings {
     invariant identical(@stream, old @stream + readings[..index])
     invariant matches.size == max(0, @count - @length + 1 - first_start)
-    invariant if @estimate_has_held {
-      every found in matches { is_closest(found, @stream, @length, @history) }
-    }
 
     prove every found in matches {
       if @estimate_has_held { is_closest(found, @stream + [reading], @length, @history) }

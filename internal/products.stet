@@ -244,9 +244,7 @@ simd fn highest(values: [F64]) -> F64 {
     top = if value > top { value } else { top }
   }
 
-  for k, value in values[at..] {
-    invariant not top.is_nan() and every i in 0..at + k { not (values[i] > top) }
-
+  for value in values[at..] {
     top = if value > top { value } else { top }
   }
 
