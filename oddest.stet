@@ -74,6 +74,7 @@ pub type Profile {
   claim every index, found in @scored.items() { found.start == @first_scored() + index }
   claim every found in @scored.items() { has_fair_precedent(found, @length, @history) }
   claim every found in @scored.items() { is_true_to(found, @stream, @length) }
+  claim every found in @scored.items() { keeps_to_its_kind(found, @stream, @length, @history) }
   claim if @estimate_has_held {
     every found in @scored.items() { is_closest(found, @stream, @length, @history) }
   }
@@ -110,8 +111,24 @@ pub spec fn is_true_to(found: Match, stream: [F64], length: Int) -> Bool {
     and found.is_flat == are_all_equal(stretch)
 }
 
-// Of the stretches that would be fair precedents, none is closer by more than a tie, and the later
-// ones aren't tied with the closest.
+// A stretch's kind is flat or shaped. The precedent is of the stretch's own kind, unless no fair
+// precedent would be, and then it's the latest.
+pub spec fn keeps_to_its_kind(found: Match, stream: [F64], length: Int, history: Int) -> Bool {
+  opaque
+
+  first = max(0, found.start + length - history)
+  last = found.start - length
+  if not (0 < length and first <= found.precedent <= last and found.start + length <= stream.size) {
+    return false
+  }
+
+  are_same_kind(stream, length, found.start, found.precedent)
+    or (found.precedent == last
+      and every other in first..=last { not are_same_kind(stream, length, found.start, other) })
+}
+
+// Of the stretches of its own kind that would be fair precedents, none is closer by more than a
+// tie, and the later ones aren't tied with the closest.
 pub spec fn is_closest(found: Match, stream: [F64], length: Int, history: Int) -> Bool {
   opaque
 
@@ -124,15 +141,29 @@ pub spec fn is_closest(found: Match, stream: [F64], length: Int, history: Int) -
   }
 
   (every other in first..=last {
-    apart(stream, length, found.start, found.precedent)
-      <= apart(stream, length, found.start, other) + 1e-9
+    if are_same_kind(stream, length, found.start, other) {
+      apart(stream, length, found.start, found.precedent)
+        <= apart(stream, length, found.start, other) + 1e-9
+    }
   })
     and any closest in first..=last {
       every later in found.precedent + 1..=last {
-        apart(stream, length, found.start, closest) + 1e-9
-          < apart(stream, length, found.start, later)
+        if are_same_kind(stream, length, found.start, later) {
+          are_same_kind(stream, length, found.start, closest)
+            and apart(stream, length, found.start, closest) + 1e-9
+              < apart(stream, length, found.start, later)
+        }
       }
     }
+}
+
+// The stretches at two positions are both flat, or both shaped.
+spec fn are_same_kind(stream: [F64], length: Int, a: Int, b: Int) -> Bool {
+  opaque
+
+  require 0 < length, 0 <= b <= a <= stream.size - length
+
+  are_all_equal(stream[a..a + length]) == are_all_equal(stream[b..b + length])
 }
 
 // The distance between the shapes at two positions, on a scale from 0 to 2.
@@ -208,6 +239,10 @@ export fn Profile.add(edit self, reading: F64) -> Match? fails NotFinite {
   }
 
   claim if succeeds and result is some(found) { is_true_to(found, @stream, @length) }
+  claim if succeeds and result is some(found) {
+    keeps_to_its_kind(found, @stream, @length, @history)
+  }
+
   claim if succeeds and result is some(found) and @estimate_has_held {
     is_closest(found, @stream, @length, @history)
   }
@@ -273,6 +308,10 @@ export fn Profile.add_all(edit self, readings: [F64]) -> List<Match> fails NotFi
 
   claim if succeeds {
     every found in result { is_true_to(found, @stream, @length) }
+  }
+
+  claim if succeeds {
+    every found in result { keeps_to_its_kind(found, @stream, @length, @history) }
   }
 
   claim if succeeds and @estimate_has_held {

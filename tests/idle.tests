@@ -2,6 +2,8 @@
 
 import math { tau }
 import oddest { Match, Profile }
+import ./model { check_scores }
+import ./signals
 
 fn fed(length: Int, history: Int, warm_up: Int, readings: [F64]) -> Profile {
   var profile = Profile.new(length, history, warm_up)
@@ -54,4 +56,32 @@ test "after an idle spell, a bad fault is still listed above a later, milder one
 
   expect briefly(fed(20, 400, 80, readings).oddest(2))
     == ["202 is 6.0965 from 2", "300 is 4.9253 from 19"]
+}
+
+type Length = Int where 2 <= it <= 20
+
+// The shorter wait is one reading too short to make a flat stretch.
+test "how long a machine stood idle makes no difference to its later scores" (
+  seed: Int,
+  length: Length,
+  extra: u8,
+) {
+  work = signals.generate(:noise, 80, seed)
+  brief = fed(length, 500, length, List.filled(length - 1, 0.0) + work)
+  long = fed(length, 500, length + extra, List.filled(length - 1 + extra, 0.0) + work)
+  expect long.matches().map(found => found.score) == brief.matches().map(found => found.score)
+}
+
+test "scores agree with the model on streams that are mostly idle" (
+  events: [(u8, i8); 6],
+  length: Length,
+  spare: u8,
+) {
+  var readings = List<F64>()
+  for (wait, height) in events {
+    readings.grow_by(wait % 40, 0.0)
+    readings.push(F64(height))
+  }
+
+  check_scores(readings, length, 2 * length + spare % 40)
 }

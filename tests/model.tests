@@ -46,7 +46,11 @@ pub fn check_scores(readings: [F64], length: Int, history: Int, from: Int = 0) {
     expect found.is_flat == is_flat(readings[start..start + length])
     expect oldest <= found.precedent <= start - length
 
-    distances = List.filled_by(start - length + 1 - oldest, i => {
+    // A shaped stretch can have a flat precedent only if no candidate is shaped.
+    are_flat = List.filled_by(start - length + 1 - oldest, i => is_flat(shapes[oldest + i]))
+    needs_shape = not found.is_flat and are_flat.has(false)
+    distances = List.filled_by(are_flat.size, i => {
+      if needs_shape and are_flat[i] { return F64.infinity() }
       euclidean(shapes[start], shapes[oldest + i])
     })
 

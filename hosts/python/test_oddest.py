@@ -56,6 +56,8 @@ class Scores(unittest.TestCase):
         for found in random.Random(0).sample(matches, samples):
             newest = shape(found.start)
             starts = range(max(0, found.start + length - history), found.start - length + 1)
+            if any(newest):
+                starts = [s for s in starts if len(set(readings[s : s + length])) > 1] or starts
             distances = {start: distance(newest, shape(start)) for start in starts}
             self.assertAlmostEqual(found.score, distances[found.precedent], delta=1e-14 * root)
             self.assertLessEqual(found.score, min(distances.values()) + (1e-9 + 1e-14) * root)
