@@ -1,19 +1,18 @@
 # Notes
 
 ## Open questions about the spec
-- **Should a flat stretch be the precedent of one that has a shape?** Here it can be. So one idle spell caps scores at the square root of the length until it leaves the history, and a mild fault can be listed above a worse, earlier one. The alternative is to use a flat precedent only when there's no other.
 - **Should `most_repeated` list a stretch that never repeated?** Here it does, if there's nothing better, so a lone blip in an idle stream tops both lists. The alternative is a highest score for a repeat.
 
 ## Rules that must always hold
 1. A stretch is never matched with one that overlaps it or comes later.
-2. A score is the distance that direct comparison gives to the closest earlier stretch in the history, within a tie, whatever the readings' level and scale, and however long the stream has run.
-3. A stretch is flat only if all of its readings are equal. Two flat stretches are 0 apart, and a flat one is the square root of the length from any other.
+2. A score is the distance that direct comparison gives to the closest candidate of the stretch's own kind, within a tie, whatever the readings' level and scale, and however long the stream has run. A candidate is a stretch in the history that ends before this one starts, and the two kinds are flat and shaped.
+3. A stretch is flat only if all of its readings are equal, and otherwise it's shaped. Two flat stretches are 0 apart, and a flat one is the square root of the length from any other.
 4. The listed oddities never overlap, and no odder stretch is left out unless it overlaps a listed one.
 5. Nothing is scored or listed before enough history exists. That's a setting, `warm_up`, whose default is four lengths, or as many readings as fit.
 6. Memory is bounded by the history, however many readings go in.
 7. A NaN or an infinity is refused. It changes nothing and takes no position, so the readings on either side of it become neighbors.
 8. A score is fixed on arrival. A match is kept exactly as it was returned, for as long as its stretch is in the history, even if its precedent leaves.
-9. The precedent is the latest of the stretches that are tied for closest.
+9. The precedent is the latest of the candidates of the stretch's own kind that are tied for closest. Only if there's none of its kind is it the latest of the other kind. So a shaped stretch is never matched with a flat one while a shaped one could be its precedent.
 10. A tie is 1e-9 times the square root of the length, and counts as within rounding. So an exact repeat may not score exactly 0.
 
 ## Other rules

@@ -37,9 +37,10 @@ Other languages get the same calls. For Python, `stet build --lib python oddest.
 
 ## Reading the answers
 - **Positions** count readings from 0, from the start of the stream.
-- **A score** is the Euclidean distance once both stretches have mean 0 and standard deviation 1. It runs from 0 to 2√length. Every stretch whose distance is within 1e-9 × √length of the smallest is tied for closest, and the latest of them is the precedent. So a score can be that much over the smallest distance.
-- **A stretch is flat** if all of its readings are equal. Two flat stretches are 0 apart, and a flat one is √length from any other. Any movement at all is a shape, so if an idle sensor jitters, replace its readings with a constant.
-- **An idle spell caps the scores.** While a flat stretch could be the precedent, no score is over √length, and faults that would have scored more are listed latest first. So set an alarm below √length.
+- **A score** is the Euclidean distance once both stretches have mean 0 and standard deviation 1. It runs from 0 to 2√length.
+- **A stretch is flat** if all of its readings are equal, and otherwise it's **shaped**. Two flat stretches are 0 apart, and a flat one is √length from any other. Any movement at all is a shape, so if an idle sensor jitters, replace its readings with a constant.
+- **The precedent** is the closest stretch of the same kind, flat or shaped, among those in the history that end before this one starts. So an idle spell doesn't cap the scores. Only if there's none of the same kind is it the latest of the other kind, with a score of exactly √length.
+- **Ties go to the latest.** Every stretch of the same kind whose distance is within 1e-9 × √length of the smallest is tied for closest. So a score can be that much over the smallest distance.
 - **The warm-up** is how many readings must come before a stretch for it to be scored, from `length` to `history - length`. The default is four lengths, or as many as fit. Make it at least one whole cycle plus a length, or parts of the first cycle will look new.
 - **A fault is only new once.** If it happens again within the history, the first time is its precedent.
 - **The lists are rankings.** If nothing odd has happened, `oddest` still lists the least ordinary stretches, and if nothing has repeated, `most_repeated` still lists the least new. So look at their scores.
@@ -52,6 +53,7 @@ Memory is roughly 300 bytes for each reading of history. A list takes time in pr
 ## What's proved
 - The precedent that's reported ends before its stretch starts, and was in the history when that stretch ended.
 - A score is exactly what the package's direct comparison gives for the readings at the match's two positions, however long the stream has run. It's never negative, infinite or over 2√length, where it's capped against rounding.
+- A shaped stretch is never matched with a flat one while a shaped one could be its precedent, nor a flat one with a shaped one while a flat one could be. If none of its own kind could be, the precedent is the latest stretch that ends before it starts.
 - `is_flat` is true exactly when the stretch's readings are all equal. The score is exactly 0 if the stretch and its precedent are both flat, and exactly √length if just one is.
 - `add` returns a match exactly when the warm-up is over. `add_all` returns one for each stretch that ends in the batch and starts after the warm-up, in order. No stretch that started during the warm-up is ever returned or listed.
 - `matches` holds exactly what those calls returned, unchanged, for as long as each stretch is in the history. The lists are drawn from those matches.
@@ -60,7 +62,7 @@ Memory is roughly 300 bytes for each reading of history. A list takes time in pr
 - A reading or a batch is refused exactly when it has a NaN or an infinity. Then nothing changes, and the failure gives the first such reading's position.
 - The number of items that a profile stores is bounded by its history, and no index goes out of range.
 
-**One proof has a condition.** The precedent is the latest of the stretches that are tied for closest, *provided that the running products have stayed within their error estimate.* The proof takes the estimate's size from the code. If they strayed beyond it, a score could be too high, though it would still be the distance to the precedent that's reported.
+**One proof has a condition.** Among the stretches of its own kind, the precedent is the latest that's tied for closest, *provided that the running products have stayed within their error estimate.* The proof takes the estimate's size from the code. If they strayed beyond it, a score could be too high, though it would still be the distance to the precedent that's reported.
 
 ## What's only tested
 - **That the error estimate holds.** Every product is compared with a direct comparison after every reading, at lengths from 2 to 2,000. Single pairs are followed for a few readings at lengths of 30,000 and 1,000,000. The proof's own condition is also tried on a real search, at short lengths. Nothing checks the estimate at run time.

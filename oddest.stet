@@ -15,11 +15,12 @@ import ./internal/recent { Recent, latest }
 import ./internal/search { Candidate, Search }
 import ./internal/shape { are_all_equal }
 
-// A stretch, and the closest one that came before it.
+// A stretch, and the closest one of its own kind, flat or shaped, that came before it. Only if the
+// history has no such stretch is the precedent the latest one of the other kind.
 pub data Match {
   // The position of the stretch's first reading.
   start: Int,
-  // The position of the closest earlier stretch's first reading.
+  // The position of the precedent's first reading.
   precedent: Int,
   // The Euclidean distance between the two, once each has mean 0 and standard deviation 1. It runs
   // from 0 to twice the square root of the length. Two flat stretches are 0 apart, and a flat one
@@ -255,7 +256,8 @@ export fn Profile.add(edit self, reading: F64) -> Match? fails NotFinite {
   if not reading.is_finite() { fail NotFinite { position: @count } }
 
   prove every found in @scored.items() {
-    if @estimate_has_held { is_closest(found, @stream + [reading], @length, @history) }
+    keeps_to_its_kind(found, @stream + [reading], @length, @history)
+      and if @estimate_has_held { is_closest(found, @stream + [reading], @length, @history) }
   } by {
     later_readings_change_nothing(found, @stream, reading, @length, @history)
   }
@@ -330,7 +332,8 @@ export fn Profile.add_all(edit self, readings: [F64]) -> List<Match> fails NotFi
     invariant matches.size == max(0, @count - @length + 1 - first_start)
 
     prove every found in matches {
-      if @estimate_has_held { is_closest(found, @stream + [reading], @length, @history) }
+      keeps_to_its_kind(found, @stream + [reading], @length, @history)
+        and if @estimate_has_held { is_closest(found, @stream + [reading], @length, @history) }
     } by {
       later_readings_change_nothing(found, @stream, reading, @length, @history)
     }

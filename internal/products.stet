@@ -6,8 +6,8 @@
 // forever, and magnify them when a spike leaves a stretch. So each product has an estimate of its
 // error beside it, and is worked out afresh when that gets too large.
 //
-// What's stored is the pair's likeness, 1 - distance^2 / 2. That's the dot product itself, plus a
-// half for each of the two that's flat.
+// What's stored is the pair's likeness, 1 - distance^2 / 2. That's the dot product itself, or 1 if
+// both are flat. If just one is flat, it's `mixed_likeness` instead.
 
 import ./recent { Recent }
 import ./shape { Stretch }
@@ -15,6 +15,10 @@ import ./stretches { Stretches }
 
 // Errors are counted in units of the most that one slide adds, apart from rescaling.
 const error_limit = 65536.0
+
+// This is well below the -1 of opposite shapes, so a search passes over candidates of the other
+// kind as quickly as it does distant ones.
+const mixed_likeness = -2.0
 
 // Candidates are handled in blocks, so that a search can skip those with no good candidate.
 const block_size = 256
@@ -28,7 +32,8 @@ type Slide {
   entering: F64,
   // This rescales the readings that the two share. It can overflow, which forces a fresh product.
   carry: F64,
-  flat_bonus: F64,
+  // This is 1 for a flat stretch, and 0 for a shaped one.
+  flatness: F64,
 }
 
 fn Slide.between(earlier: Stretch, later: Stretch) -> Slide {
@@ -40,7 +45,7 @@ fn Slide.between(earlier: Stretch, later: Stretch) -> Slide {
     leaving: weight * earlier.scaling.apply(earlier.readings[0]),
     entering: weight * later.scaling.apply(later.readings[length - 1]),
     carry: later.scaling.gain_over(earlier.scaling),
-    flat_bonus: if later.scaling.is_flat { 0.5 } else { 0.0 },
+    flatness: if later.scaling.is_flat { 1.0 } else { 0.0 },
   }
 }
 
@@ -50,7 +55,7 @@ pub type Products {
   leaving: Recent<F64>,
   entering: Recent<F64>,
   carry: Recent<F64>,
-  flat_bonus: Recent<F64>,
+  flatness: Recent<F64>,
   // These have an item for each candidate, oldest first.
   likeness: List<F64> = [],
   errors: List<F64> = [],
@@ -59,7 +64,7 @@ pub type Products {
 }
   claim 2 <= @length < @capacity()
   claim are_in_step(@leaving, @carry) and are_in_step(@entering, @carry)
-  claim are_in_step(@flat_bonus, @carry)
+  claim are_in_step(@flatness, @carry)
   claim @likeness.size == max(0, @stretch_count() - @length) and @errors.size == @likeness.size
   claim @peaks.size == @likeness.size.ceil_div(block_size)
   claim every peak in @peaks { not peak.is_nan() }
@@ -72,11 +77,14 @@ pub spec fn Products.reaches(self, index: Int, bar: F64) -> Bool {
   0 <= index < @likeness.size and @likeness[index] >= bar
 }
 
-// No likeness is more than the tolerance below what direct comparison gives, and neither is a NaN.
-// This is all that the search needs of the products. It's tested, and not proved.
+// For candidates of the newest stretch's kind, no likeness is more than the tolerance below what
+// direct comparison gives, and neither is a NaN. This is all that the search needs of the products.
+// It's tested, and not proved.
 pub spec fn Products.are_sound(self, stretches: Stretches) -> Bool {
   every index in 0..=stretches.newest() - @length {
-    @reaches(index, likeness_at(stretches.distance_to(index)) - @tolerance())
+    if stretches.is_same_kind(index) {
+      @reaches(index, likeness_at(stretches.distance_to(index)) - @tolerance())
+    }
   }
 }
 
@@ -95,7 +103,7 @@ pub fn Products.new(length: Int, capacity: Int) -> Products {
     leaving: Recent.new(capacity),
     entering: Recent.new(capacity),
     carry: Recent.new(capacity),
-    flat_bonus: Recent.new(capacity),
+    flatness: Recent.new(capacity),
   }
 }
 
@@ -112,7 +120,7 @@ pub fn Products.advance(edit self, stretches: Stretches) {
   @leaving.push(newest.leaving)
   @entering.push(newest.entering)
   @carry.push(newest.carry)
-  @flat_bonus.push(newest.flat_bonus)
+  @flatness.push(newest.flatness)
 
   // Until the history is full, the oldest stretch makes a new pair, with no product to slide.
   candidates = max(0, @carry.items().size - @length)
@@ -130,13 +138,13 @@ pub fn Products.advance(edit self, stretches: Stretches) {
       leaving: @leaving.items()[from..to],
       entering: @entering.items()[from..to],
       carry: @carry.items()[from..to],
-      flat_bonus: @flat_bonus.items()[from..to],
+      flatness: @flatness.items()[from..to],
     }
 
     if not slide(edit @likeness[from..to], edit @errors[from..to], newest, earlier) {
       for index in from..to {
         if is_trusted(@errors[index]) { continue }
-        @likeness[index] = likeness_at(stretches.distance_to(index))
+        @likeness[index] = fresh_likeness(stretches.at(stretches.newest()), stretches.at(index))
         @errors[index] = fresh_error(@length)
       }
     }
@@ -189,28 +197,35 @@ fn error_unit(length: Int) -> F64 { F64.epsilon() * (8.0 + F64(length).sqrt()) }
 
 fn likeness_at(distance: F64) -> F64 { 1.0 - distance * distance / 2.0 }
 
+fn fresh_likeness(a: Stretch, b: Stretch) -> F64 {
+  require a.readings.size == b.readings.size
+
+  if a.scaling.is_flat != b.scaling.is_flat { return mixed_likeness }
+  likeness_at(shape.distance(a, b))
+}
+
 // The error of a product that has just come from a direct comparison.
 fn fresh_error(length: Int) -> F64 { F64(length).sqrt() }
 
 // This is false for a NaN.
 inline fn is_trusted(error: F64) -> Bool { error <= error_limit }
 
-data Slides { leaving: [F64], entering: [F64], carry: [F64], flat_bonus: [F64] }
+data Slides { leaving: [F64], entering: [F64], carry: [F64], flatness: [F64] }
 
 // Slides each pair along by one reading. Returns whether all of their products can still be
 // trusted.
 simd fn slide(edit likeness: [F64], edit errors: [F64], newest: Slide, earlier: Slides) -> Bool {
   require errors.size == likeness.size
   require earlier.leaving.size == likeness.size, earlier.entering.size == likeness.size
-  require earlier.carry.size == likeness.size, earlier.flat_bonus.size == likeness.size
+  require earlier.carry.size == likeness.size, earlier.flatness.size == likeness.size
 
   var untrusted = 0
   for i in 0..likeness.size {
-    // After a flat stretch the carry is 0, which also clears that stretch's bonus.
+    // After a flat stretch the carry is 0, which also clears that pair's offset.
     carry = newest.carry * earlier.carry[i]
     shared_part = (likeness[i] - newest.leaving * earlier.leaving[i]) * carry
-    bonus = newest.flat_bonus + earlier.flat_bonus[i]
-    likeness[i] = shared_part + newest.entering * earlier.entering[i] + bonus
+    offset = if earlier.flatness[i] == newest.flatness { newest.flatness } else { mixed_likeness }
+    likeness[i] = shared_part + newest.entering * earlier.entering[i] + offset
 
     error = (errors[i] + 1.0) * carry + 1.0
     errors[i] = error

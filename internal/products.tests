@@ -3,9 +3,15 @@ import /tests/signals { Signal }
 import ./shape { Scaling }
 
 // The search is only right if this holds, and its own tests would notice only in a near tie.
-fn Products.check(self, likeness: F64, error: F64, distance: F64) {
+fn Products.check(self, likeness: F64, error: F64, newest: Stretch, earlier: Stretch) {
   allowed = error * error_unit(@length)
   expect allowed <= @tolerance()
+  if newest.scaling.is_flat != earlier.scaling.is_flat {
+    expect likeness == mixed_likeness
+    return
+  }
+
+  distance = shape.distance(newest, earlier)
   expect likeness.is_near(1.0 - distance * distance / 2.0, allowed)
 
   // The search must never rule out a candidate at its own distance.
@@ -22,8 +28,9 @@ fn check_products(readings: [F64], length: Int, candidates: Int) {
     products.advance(stretches)
 
     expect products.likeness.size == max(0, stretches.newest() - length + 1)
+    newest = stretches.at(stretches.newest())
     for index, likeness in products.likeness {
-      products.check(likeness, products.errors[index], stretches.distance_to(index))
+      products.check(likeness, products.errors[index], newest, stretches.at(index))
     }
   }
 }
@@ -60,7 +67,7 @@ fn check_pair(pattern: Pattern, length: Int, lag: Int) {
   products = Products.new(length, length + 1)
 
   var earlier = stretch_of(readings[..length]), newest = stretch_of(readings[lag..lag + length])
-  var likeness = [likeness_at(shape.distance(newest, earlier))], errors = [fresh_error(length)]
+  var likeness = [fresh_likeness(newest, earlier)], errors = [fresh_error(length)]
   for start in 1..=pair_steps {
     next_earlier = stretch_of(readings[start..start + length])
     next_newest = stretch_of(readings[lag + start..lag + start + length])
@@ -69,19 +76,18 @@ fn check_pair(pattern: Pattern, length: Int, lag: Int) {
       leaving: [step.leaving],
       entering: [step.entering],
       carry: [step.carry],
-      flat_bonus: [step.flat_bonus],
+      flatness: [step.flatness],
     })
 
     earlier = next_earlier
     newest = next_newest
-    distance = shape.distance(newest, earlier)
     if not is_kept {
-      likeness = [likeness_at(distance)]
+      likeness = [fresh_likeness(newest, earlier)]
       errors = [fresh_error(length)]
     }
 
     // At these lengths, direct comparison can round by more than the product has.
-    products.check(likeness[0], errors[0] + fresh_error(length), distance)
+    products.check(likeness[0], errors[0] + fresh_error(length), newest, earlier)
   }
 }
 

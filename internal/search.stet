@@ -1,4 +1,6 @@
 // Keeps the history, and finds the earlier stretch that's closest to the newest one.
+//
+// A stretch's kind is flat or shaped. Only candidates of the newest one's kind compete.
 
 import ./products { Products }
 import ./recent { latest }
@@ -37,7 +39,8 @@ pub fn Search.push(edit self, reading: F64) {
 }
 
 // Looks among the stretches that end before the newest one starts, and returns the latest that's
-// tied with the closest.
+// tied with the closest. If none is of its kind, they're all equally far, and it returns the
+// latest.
 //
 // The running products only rule candidates out. Those that they can't tell apart are compared
 // directly, since a product near 1 has too few digits left to give a small distance.
@@ -46,10 +49,11 @@ pub fn Search.nearest(self) -> Candidate {
 
   claim 0 <= result.index <= @stretches.newest() - @length()
   claim identical(result.distance, @distance_to(result.index))
+  claim @keeps_to_its_kind(result)
   claim if @is_sound() { @is_nearest(result) }
 
   candidates = @stretches.newest() - @stretches.length + 1
-  likeliest = @compare(@products.likeliest())
+  likeliest = @likeliest() else return @compare(candidates - 1)
   var best = @latest_tied_with(likeliest, candidates)
   spec var strongest = likeliest.index
 
@@ -58,6 +62,7 @@ pub fn Search.nearest(self) -> Candidate {
   while best.distance > tie {
     invariant 0 <= end <= best.index < candidates and 0 <= strongest < candidates
     invariant identical(best.distance, @distance_to(best.index))
+    invariant @is_same_kind(best.index) and @is_same_kind(strongest)
     invariant if @is_sound() { @is_unbeaten_from(end, best) }
     invariant if @is_sound() { @beats_all_from(best.index + 1, strongest) }
     invariant if @is_sound() { best.distance <= @distance_to(strongest) + tie }
@@ -68,7 +73,7 @@ pub fn Search.nearest(self) -> Candidate {
     if rival.distance + 3.0 * tie < best.distance {
       // None of those in between beat `best`, so they're all too far to be tied with this one.
       prove every other in end + 1..candidates {
-        if @is_sound() { rival.distance + tie < @distance_to(other) }
+        if @is_sound() and @is_same_kind(other) { rival.distance + tie < @distance_to(other) }
       } by {
         wide_win_has_no_ties(rival.distance, best.distance, @distance_to(other))
       }
@@ -85,6 +90,29 @@ pub fn Search.nearest(self) -> Candidate {
   best
 }
 
+// A candidate to start from, or none if none is of the newest stretch's kind. That's settled by the
+// stretches themselves, so it doesn't depend on the products' error estimate.
+fn Search.likeliest(self) -> Candidate? {
+  require @stretches.newest() >= @stretches.length
+
+  claim if result is some(first) {
+    0 <= first.index < @candidates()
+      and identical(first.distance, @distance_to(first.index))
+      and @is_same_kind(first.index)
+  } else {
+    every index in 0..@candidates() { not @is_same_kind(index) }
+  }
+
+  likeliest = @products.likeliest()
+  if @stretches.is_same_kind(likeliest) { return @compare(likeliest) }
+
+  for index in 0..=@stretches.newest() - @stretches.length {
+    if @stretches.is_same_kind(index) { return @compare(index) }
+  }
+
+  none
+}
+
 // The latest candidate before `end` that beats `best` by over a tie.
 fn Search.rival_before(self, end: Int, best: Candidate) -> Candidate? {
   require 0 <= end <= @stretches.newest() - @stretches.length + 1
@@ -92,16 +120,17 @@ fn Search.rival_before(self, end: Int, best: Candidate) -> Candidate? {
   claim if result is some(rival) {
     0 <= rival.index < end
       and identical(rival.distance, @distance_to(rival.index))
+      and @is_same_kind(rival.index)
       and rival.distance + tie < best.distance
   }
 
   claim if @is_sound() and 0.0 <= best.distance <= 2.0 {
-    every other in (result?.index else -1) + 1..end { best.distance <= @distance_to(other) + tie }
+    every other in (result?.index else -1) + 1..end { @withstands(best, other) }
   }
 
   prove every other in 0..end {
     if @is_sound() and 0.0 <= best.distance <= 2.0 and best.distance - tie < @distance_to(other) {
-      best.distance <= @distance_to(other) + tie
+      @withstands(best, other)
     }
   } by {
     tie_changes_sides(best.distance, @distance_to(other))
@@ -111,7 +140,7 @@ fn Search.rival_before(self, end: Int, best: Candidate) -> Candidate? {
   while @contender_before(before, best.distance - tie) is some(index) {
     invariant 0 <= before <= end
     invariant if @is_sound() and 0.0 <= best.distance <= 2.0 {
-      every other in before..end { best.distance <= @distance_to(other) + tie }
+      every other in before..end { @withstands(best, other) }
     }
 
     decreases before
@@ -128,19 +157,20 @@ fn Search.rival_before(self, end: Int, best: Candidate) -> Candidate? {
 fn Search.latest_tied_with(self, rival: Candidate, end: Int) -> Candidate {
   require 0 <= rival.index < end <= @stretches.newest() - @stretches.length + 1
 
-  proved require identical(rival.distance, @distance_to(rival.index))
+  proved require identical(rival.distance, @distance_to(rival.index)), @is_same_kind(rival.index)
 
   claim rival.index <= result.index < end and identical(result.distance, @distance_to(result.index))
+  claim @is_same_kind(result.index)
   claim if @is_sound() { result.distance <= rival.distance + tie }
   claim if @is_sound() {
-    every later in result.index + 1..end { rival.distance + tie < @distance_to(later) }
+    every later in result.index + 1..end { @is_out_of_reach(later, rival.distance + tie) }
   }
 
   var before = end
   while @contender_before(before, rival.distance + tie) is some(index) and index > rival.index {
     invariant rival.index < before <= end
     invariant if @is_sound() {
-      every later in before..end { rival.distance + tie < @distance_to(later) }
+      every later in before..end { @is_out_of_reach(later, rival.distance + tie) }
     }
 
     decreases before
@@ -153,24 +183,39 @@ fn Search.latest_tied_with(self, rival: Candidate, end: Int) -> Candidate {
   rival
 }
 
-// The latest candidate before `end` that the products can't show to be farther than `reach`.
+// The latest candidate before `end` that's of the right kind, and that the products can't show to
+// be farther than `reach`.
 fn Search.contender_before(self, end: Int, reach: F64) -> Int? {
   require 0 <= end <= @stretches.newest() - @stretches.length + 1
 
   claim if result is some(index) { 0 <= index < end }
+  claim if result is some(index) { @is_same_kind(index) }
   claim if @is_sound() and reach <= 3.0 {
-    every skipped in (result else -1) + 1..end { reach < @distance_to(skipped) }
+    every skipped in (result else -1) + 1..end { @is_out_of_reach(skipped, reach) }
   }
 
   prove every index in 0..end {
-    if @is_sound() and @distance_to(index) <= reach <= 3.0 {
+    if @is_sound() and @is_same_kind(index) and @distance_to(index) <= reach <= 3.0 {
       @products.reaches(index, @products.bar_for(reach))
     }
   } by {
     products.bar_falls_with_distance(@products, @stretches.distance_to(index), reach)
   }
 
-  @products.contender_before(end, @products.bar_for(reach))
+  var before = end
+  while @products.contender_before(before, @products.bar_for(reach)) is some(index) {
+    invariant 0 <= before <= end
+    invariant if @is_sound() and reach <= 3.0 {
+      every skipped in before..end { @is_out_of_reach(skipped, reach) }
+    }
+
+    decreases before
+
+    if @stretches.is_same_kind(index) { return index }
+    before = index
+  }
+
+  none
 }
 
 fn Search.compare(self, index: Int) -> Candidate {
@@ -203,11 +248,24 @@ pub spec fn Search.distance_to(self, index: Int) -> F64 {
   shape.between(latest(@readings(), @length()), @readings()[index..index + @length()])
 }
 
+pub spec fn Search.is_same_kind(self, index: Int) -> Bool {
+  opaque
+
+  require 0 <= index <= @readings().size - @length()
+
+  claim result == @stretches.is_same_kind(index)
+
+  shape.are_all_equal(latest(@readings(), @length()))
+    == shape.are_all_equal(@readings()[index..index + @length()])
+}
+
 pub spec fn Search.is_sound(self) -> Bool {
   opaque
 
   claim if result {
-    every index in 0..@candidates() { 0.0 <= @distance_to(index) <= 2.0 }
+    every index in 0..@candidates() {
+      if @is_same_kind(index) { 0.0 <= @distance_to(index) <= 2.0 }
+    }
   }
 
   @products.are_sound(@stretches)
@@ -215,7 +273,16 @@ pub spec fn Search.is_sound(self) -> Bool {
 
 pub spec fn Search.candidates(self) -> Int { @readings().size - 2 * @length() + 1 }
 
-// No candidate beats this one by over a tie, and some candidate does beat all of the later ones.
+pub spec fn Search.keeps_to_its_kind(self, best: Candidate) -> Bool {
+  require 0 <= best.index < @candidates()
+
+  @is_same_kind(best.index)
+    or (best.index == @candidates() - 1
+      and every index in 0..@candidates() { not @is_same_kind(index) })
+}
+
+// Of the candidates that compete, none beats this one by over a tie, and one does beat all of the
+// later ones.
 pub spec fn Search.is_nearest(self, best: Candidate) -> Bool {
   require best.index >= 0
 
@@ -226,13 +293,29 @@ pub spec fn Search.is_nearest(self, best: Candidate) -> Bool {
 spec fn Search.is_unbeaten_from(self, from: Int, best: Candidate) -> Bool {
   require from >= 0
 
-  every other in from..@candidates() { best.distance <= @distance_to(other) + tie }
+  every other in from..@candidates() { @withstands(best, other) }
 }
 
 spec fn Search.beats_all_from(self, from: Int, rival: Int) -> Bool {
   require from >= 0, 0 <= rival < @candidates()
 
-  every other in from..@candidates() { @distance_to(rival) + tie < @distance_to(other) }
+  every other in from..@candidates() {
+    if @is_same_kind(other) {
+      @is_same_kind(rival) and @distance_to(rival) + tie < @distance_to(other)
+    }
+  }
+}
+
+spec fn Search.withstands(self, best: Candidate, other: Int) -> Bool {
+  require 0 <= other < @candidates()
+
+  not @is_same_kind(other) or best.distance <= @distance_to(other) + tie
+}
+
+spec fn Search.is_out_of_reach(self, index: Int, reach: F64) -> Bool {
+  require 0 <= index < @candidates()
+
+  not @is_same_kind(index) or reach < @distance_to(index)
 }
 
 // These three are plain for real numbers. They say that rounding doesn't spoil them.

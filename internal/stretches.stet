@@ -38,6 +38,13 @@ pub fn Stretches.at(self, index: Int) -> Stretch {
   Stretch { readings: @readings.items()[index..index + @length], scaling: @scalings.items()[index] }
 }
 
+// Whether a stretch and the newest are both flat, or both shaped.
+pub fn Stretches.is_same_kind(self, index: Int) -> Bool {
+  require 0 <= index <= @newest()
+
+  @at(index).scaling.is_flat == @at(@newest()).scaling.is_flat
+}
+
 // Compares the newest stretch directly with another.
 pub fn Stretches.distance_to(self, index: Int) -> F64 {
   require 0 <= index <= @newest()

@@ -9,6 +9,10 @@ proof fn later_readings_change_nothing(
   length: Int,
   history: Int,
 ) {
+  claim if keeps_to_its_kind(found, stream, length, history) {
+    keeps_to_its_kind(found, stream + [reading], length, history)
+  }
+
   claim if is_closest(found, stream, length, history) {
     is_closest(found, stream + [reading], length, history)
   }
@@ -19,6 +23,11 @@ proof fn later_readings_change_nothing(
         apart(stream + [reading], length, found.start, other),
         apart(stream, length, found.start, other),
       )
+    }
+
+    prove every other in 0..=found.start {
+      are_same_kind(stream + [reading], length, found.start, other)
+        == are_same_kind(stream, length, found.start, other)
     }
   }
 }
@@ -32,13 +41,19 @@ proof fn nearest_is_closest(search: Search, nearest: Candidate, found: Match, st
   require identical(nearest.distance, search.distance_to(nearest.index))
   require found.start == stream.size - length, found.precedent == oldest + nearest.index
 
+  claim if search.keeps_to_its_kind(nearest) {
+    keeps_to_its_kind(found, stream, length, search.history())
+  }
+
   claim if search.is_nearest(nearest) { is_closest(found, stream, length, search.history()) }
 
   prove every index in 0..search.candidates() {
     identical(search.distance_to(index), apart(stream, length, found.start, oldest + index))
+      and search.is_same_kind(index) == are_same_kind(stream, length, found.start, oldest + index)
   }
 
   prove every other in oldest..=found.start - length {
     identical(search.distance_to(other - oldest), apart(stream, length, found.start, other))
+      and search.is_same_kind(other - oldest) == are_same_kind(stream, length, found.start, other)
   }
 }

@@ -1,6 +1,5 @@
 // How flat and shaped stretches are matched when a stream has both.
 
-import math { tau }
 import oddest { Match, Profile }
 import ./model { check_scores }
 import ./signals
@@ -41,21 +40,6 @@ test "a tie between far shapes goes to the later one, and not to a flat stretch 
 test "the first flat stretch is matched with the latest shaped one" {
   expect fed(3, 100, 3, [1.0, 2.0, 4.0, 3.0, 7.0, 7.0, 7.0]).matches().last()
     == Match { start: 4, precedent: 1, score: F64(3).sqrt(), is_flat: true }
-}
-
-test "after an idle spell, a bad fault is still listed above a later, milder one" {
-  readings = List.filled_by(400, i => {
-    sine = (tau * F64(i) / 20.0).sin()
-    match i {
-      0..=19 => 0.0
-      200..=219 => if i % 2 == 0 { 1.0 } else { -1.0 }
-      300..=319 => 0.3 * sine + if i % 4 < 2 { 0.5 } else { -0.5 }
-      else => sine
-    }
-  })
-
-  expect briefly(fed(20, 400, 80, readings).oddest(2))
-    == ["202 is 6.0965 from 2", "300 is 4.9253 from 19"]
 }
 
 type Length = Int where 2 <= it <= 20

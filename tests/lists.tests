@@ -38,7 +38,7 @@ test "a stream that's all flat has no repeats, and only oddities that score 0" {
     == [(10, 0.0), (8, 0.0), (6, 0.0)]
 }
 
-test "an idle spell caps the scores, so a later, milder fault is listed above a worse one" {
+test "a bad fault is listed above a later, milder one, with or without an idle spell" {
   var readings = List.filled_by(400, i => (tau * F64(i) / 20.0).sin())
   for i in 200..220 {
     readings[i] = if i % 2 == 0 { 1.0 } else { -1.0 }
@@ -51,9 +51,9 @@ test "an idle spell caps the scores, so a later, milder fault is listed above a 
   expect fed(20, 400, readings).oddest(2).map(found => found.start < 250) == [true, false]
 
   for i in 0..20 { readings[i] = 0.0 }
-  capped = fed(20, 400, readings).oddest(2)
-  expect capped.map(found => found.start < 250) == [false, true]
-  expect capped.all(found => found.precedent == 0 and found.score == F64(20).sqrt())
+  worst = fed(20, 400, readings).oddest(2)
+  expect worst.map(found => (found.start, found.precedent)) == [(202, 2), (300, 19)]
+  expect worst.map(found => found.score.to_fixed(4)) == ["6.0965", "4.9253"]
 }
 
 test "if nothing has repeated, a lone blip tops both lists" {
