@@ -24,3 +24,30 @@ test "on an ordinary stream, the products rule out every candidate but the close
     expect search.contender_before(best.index, best.distance + tie) is none
   }
 }
+
+test "the products pass over flat stretches, even when the closest shape is farther than they are" {
+  var search = Search.new(16, 1000)
+  for position in 0..816 {
+    search.push(if position == 300 { 1.0 } else if position == 800 { -1.0 } else { 0.0 })
+    if position < 800 { continue }
+
+    best = search.nearest()
+    expect best.distance > 1.0 and search.stretches.is_same_kind(search.products.likeliest())
+    tied = search.products.bar_for(best.distance + tie)
+    closer = search.products.bar_for(best.distance - tie)
+    expect search.products.contender_before(position - 30, tied) == best.index
+    expect search.products.contender_before(best.index, closer) is none
+  }
+}
+
+test "a crowd of equally distant stretches isn't compared one by one" {
+  var search = Search.new(100, 900)
+  bump = each(0.01, 0.5, 50.0)
+  for position in 0..1100 {
+    search.push(F64(position % 2) + if position == 1000 { bump } else { 0.0 })
+    if position < 1000 { continue }
+
+    best = search.nearest()
+    expect search.contender_before(best.index, best.distance - tie) is none
+  }
+}

@@ -2,6 +2,7 @@
 
 import math
 import random
+import time
 import unittest
 from decimal import Decimal, localcontext
 from fractions import Fraction
@@ -78,6 +79,29 @@ class Scores(unittest.TestCase):
             with self.subTest(name):
                 rng = random.Random(name)
                 self.check([reading(rng, i) for i in range(60_000)], 10_000, 20_030, samples=1)
+
+
+class Speed(unittest.TestCase):
+    def seconds(self, reading, length, history):
+        readings = [reading(i) for i in range(history + 2 * length)]
+        with Profile(length, history, length) as profile:
+            start = time.process_time()
+            profile.add_all(readings)
+            return time.process_time() - start
+
+    def test_idle_streams_and_far_shapes_cost_about_as_much_as_noise(self):
+        """Comparing every tied stretch directly would take over 30 times as long as noise does."""
+        length, history = 10_000, 40_000
+        streams = {
+            "a blip, then a dip": lambda i: {15_000: 1, 40_000: -1}.get(i, 0),
+            "a pulse, then a wider one": lambda i: int(15_000 <= i < 18_000 or 40_000 <= i < 46_000),
+            "a hum, an idle spell, then a blip": lambda i: i % 2 if i < 25_000 else int(i == 45_000),
+        }
+        rng = random.Random(2)
+        usual = self.seconds(lambda i: rng.gauss(0, 1), length, history)
+        for name, reading in streams.items():
+            with self.subTest(name):
+                self.assertLess(self.seconds(reading, length, history), 8 * usual)
 
 
 class Failures(unittest.TestCase):
