@@ -21,3 +21,4 @@
 - A listed stretch may overlap another listed stretch's precedent.
 - Stretches from the warm-up can be precedents, though they have no scores of their own.
 - The position in a `NotFinite` failure counts from the start of the stream, even in a batch.
+- Streams that are mostly idle, or whose new shapes are far from everything earlier, must not fall to the worst-case time.

@@ -4,7 +4,15 @@
 import oddest { Profile }
 import random
 
-type Stream = noisy_cycle | spikes | exact_cycle | flat | rare_blips | ramp | jittery_ramp
+type Stream =
+  | noisy_cycle
+  | spikes
+  | exact_cycle
+  | flat
+  | rare_blips
+  | blips_and_dips
+  | ramp
+  | jittery_ramp
 
 fn generate(stream: Stream, size: Size) -> List<F64> {
   var rng = random.new(1), readings = List<F64>()
@@ -17,6 +25,12 @@ fn generate(stream: Stream, size: Size) -> List<F64> {
       :flat => 3.0
       // A stretch with a blip is exactly as far from every flat one.
       :rare_blips => if i % 11_000 == 10_999 { 4.0 } else { 3.0 }
+      // The only shaped stretches in the history are farther from a new one than the flat ones are.
+      :blips_and_dips => match i % 14_000 {
+        3000 => 4.0
+        10_000 => 2.0
+        else => 3.0
+      }
       :ramp => 0.1 * F64(i)
       // This is the worst case. Every stretch is nearly the same shape, and none is exactly.
       :jittery_ramp => F64(i) + 1e-5 * noise

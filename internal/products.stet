@@ -61,8 +61,11 @@ pub type Products {
   errors: List<F64> = [],
   // The highest likeness in each block.
   peaks: List<F64> = [],
+  // No error is over this. `sharpen` can lower it until the next reading.
+  error_bound: F64 = error_limit,
 }
   claim 2 <= @length < @capacity()
+  claim 0.0 <= @error_bound <= error_limit
   claim are_in_step(@leaving, @carry) and are_in_step(@entering, @carry)
   claim are_in_step(@flatness, @carry)
   claim @likeness.size == max(0, @stretch_count() - @length) and @errors.size == @likeness.size
@@ -129,6 +132,7 @@ pub fn Products.advance(edit self, stretches: Stretches) {
     @errors.insert(0, F64.nan())
   }
 
+  @error_bound = error_limit
   @peaks.clear()
   for from in 0..candidates by block_size {
     invariant @peaks.size * block_size == from
@@ -142,13 +146,46 @@ pub fn Products.advance(edit self, stretches: Stretches) {
     }
 
     if not slide(edit @likeness[from..to], edit @errors[from..to], newest, earlier) {
-      for index in from..to {
-        if is_trusted(@errors[index]) { continue }
-        @likeness[index] = fresh_likeness(stretches.at(stretches.newest()), stretches.at(index))
-        @errors[index] = fresh_error(@length)
-      }
+      refresh(edit @likeness[from..to], edit @errors[from..to], stretches, from, error_limit)
     }
 
+    @peaks.push(highest(@likeness[from..to]))
+  }
+}
+
+// If the tolerance is wider than a tie, a search has to compare all of the tied candidates
+// directly, in case one is closer. There can be thousands, such as every stretch that holds one
+// blip. So this narrows the tolerance, whenever keeping the errors that small would cost less.
+pub fn Products.sharpen(edit self, stretches: Stretches, tie: F64) {
+  require @likeness.size <= stretches.newest()
+
+  claim @length == old @length and @capacity() == (old self).capacity()
+  claim @stretch_count() == (old self).stretch_count()
+
+  // At this distance, a tie is worth distance * tie of likeness. Half of that is left for rounding.
+  top = highest(@peaks)
+  distance = (2.0 - 2.0 * top).sqrt()
+  bound = distance * tie / 2.0 / error_unit(@length) - fresh_error(@length)
+  if not (top > mixed_likeness and fresh_error(@length) < bound < error_limit) { return }
+
+  // Ties that fit in one block aren't worth counting.
+  bar = top - @tolerance()
+  if @peaks.count(peak => peak >= bar) < 2 { return }
+
+  // Both costs are for each reading. An error grows by about 2 a slide, and the passes here cost
+  // about as much for each candidate as comparing 4 readings does.
+  comparing = F64(@likeness.count(likeness => likeness >= bar)) * F64(@length)
+  refreshing = F64(@likeness.size) * (4.0 + 2.0 * F64(@length) / (bound - fresh_error(@length)))
+  if comparing <= refreshing { return }
+
+  @error_bound = bound
+  @peaks.clear()
+  candidates = @likeness.size
+  for from in 0..candidates by block_size {
+    invariant @peaks.size * block_size == from
+
+    to = min(from + block_size, candidates)
+    refresh(edit @likeness[from..to], edit @errors[from..to], stretches, from, bound)
     @peaks.push(highest(@likeness[from..to]))
   }
 }
@@ -191,11 +228,23 @@ pub proof fn bar_falls_with_distance(products: Products, near: F64, far: F64) {
 }
 
 // How far a stored likeness may be from that of a direct comparison, which has its own error.
-fn Products.tolerance(self) -> F64 { (error_limit + fresh_error(@length)) * error_unit(@length) }
+fn Products.tolerance(self) -> F64 { (@error_bound + fresh_error(@length)) * error_unit(@length) }
 
 fn error_unit(length: Int) -> F64 { F64.epsilon() * (8.0 + F64(length).sqrt()) }
 
 fn likeness_at(distance: F64) -> F64 { 1.0 - distance * distance / 2.0 }
+
+// Works out afresh each product whose error isn't within the bound, in the block that starts at
+// `from`.
+fn refresh(edit likeness: [F64], edit errors: [F64], stretches: Stretches, from: Size, bound: F64) {
+  require errors.size == likeness.size, from + likeness.size <= stretches.newest()
+
+  for i in 0..likeness.size {
+    if errors[i] <= bound { continue }
+    likeness[i] = fresh_likeness(stretches.at(stretches.newest()), stretches.at(from + i))
+    errors[i] = fresh_error(stretches.length)
+  }
+}
 
 fn fresh_likeness(a: Stretch, b: Stretch) -> F64 {
   require a.readings.size == b.readings.size

@@ -122,3 +122,22 @@ test "an ordinary stream needs no direct comparisons once its pairs have started
 
   expect products.likeness.size == 24
 }
+
+test "the estimate holds when a crowd of ties has narrowed the tolerance" {
+  var stretches = Stretches.new(40, 400), products = Products.new(40, 361), narrowed = 0
+  for reading in signals.bumped_hum(600, each(1e-3, 0.01, 0.3), level: each(0.0, 1e9)) {
+    stretches.push(reading)
+    if stretches.newest() < 0 { continue }
+    products.advance(stretches)
+    products.sharpen(stretches, 1e-9)
+    narrowed += Int(products.error_bound < error_limit)
+
+    newest = stretches.at(stretches.newest())
+    for index, likeness in products.likeness {
+      products.check(likeness, products.errors[index], newest, stretches.at(index))
+    }
+  }
+
+  // It's narrowed for each stretch that holds the bump, and no other.
+  expect narrowed == 40
+}

@@ -35,7 +35,9 @@ pub fn Search.push(edit self, reading: F64) {
   claim identical(@readings(), latest((old self).readings() + [reading], @history()))
 
   @stretches.push(reading)
-  if @stretches.newest() >= 0 { @products.advance(@stretches) }
+  if @stretches.newest() < 0 { return }
+  @products.advance(@stretches)
+  @products.sharpen(@stretches, tie)
 }
 
 // Looks among the stretches that end before the newest one starts, and returns the latest that's

@@ -42,9 +42,8 @@ test "the products pass over flat stretches, even when the closest shape is fart
 
 test "a crowd of equally distant stretches isn't compared one by one" {
   var search = Search.new(100, 900)
-  bump = each(0.01, 0.5, 50.0)
-  for position in 0..1100 {
-    search.push(F64(position % 2) + if position == 1000 { bump } else { 0.0 })
+  for position, reading in signals.bumped_hum(1100, each(0.01, 0.5, 50.0)) {
+    search.push(reading)
     if position < 1000 { continue }
 
     best = search.nearest()

@@ -95,6 +95,12 @@ test "scores agree with the model over several blocks of candidates" {
   check_scores(signals.generate(each(Signal.all), 1400, 1), 19, 600, from: 1300)
 }
 
+test "scores agree with the model when a few stretches stand out from a crowd of ties" {
+  var readings = signals.bumped_hum(600, each(1e-3, 0.3))
+  readings[200] += each(0.0, 2e-9, 5e-9, 2e-8)
+  check_scores(readings, 40, 400, from: 495)
+}
+
 test "scores haven't drifted after a long stream" {
   set_time_limit(120s)
   check_scores(signals.generate(each(Signal.all), 70_000, 2), 5, 24, from: 69_800)

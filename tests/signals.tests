@@ -43,3 +43,9 @@ pub fn generate(signal: Signal, size: Size, seed: Int) -> List<F64> {
 
   readings
 }
+
+// An exact hum with one bump, 100 readings from the end. Every second stretch before the bump is
+// equally far from one that holds it.
+pub fn bumped_hum(size: Size, bump: F64, level: F64 = 0.0) -> List<F64> {
+  List.filled_by(size, i => level + F64(i % 2) + if i == size - 100 { bump } else { 0.0 })
+}
