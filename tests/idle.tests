@@ -20,6 +20,7 @@ test "a shaped precedent is taken over a flat one, even if it's farther" {
   expect briefly(profile.matches()[1..])
     == ["5 is 2.8284 from 1", "6 is 3.8121 from 1", "7 is 3.7679 from 1"]
   expect briefly(profile.oddest(2)) == ["6 is 3.8121 from 1"]
+  expect profile.most_repeated(2).is_empty()
 }
 
 test "the latest flat stretch is the precedent once the last shaped one has left the history" {

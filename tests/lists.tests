@@ -56,10 +56,26 @@ test "a bad fault is listed above a later, milder one, with or without an idle s
   expect worst.map(found => found.score.to_fixed(4)) == ["6.0965", "4.9253"]
 }
 
-test "if nothing has repeated, a lone blip tops both lists" {
-  profile = fed(4, 100, List.filled_by(60, i => if i == 40 { 1.0 } else { 0.0 }))
-  blip = Match { start: 40, precedent: 36, score: 2.0, is_flat: false }
-  expect profile.oddest(1) == [blip] and profile.most_repeated(1) == [blip]
+test "a blip is only a repeat the second time" {
+  var readings = List.filled(60, 0.0)
+  readings[40] = 1.0
+  once = fed(4, 100, readings)
+  expect once.oddest(1) == [Match { start: 40, precedent: 36, score: 2.0, is_flat: false }]
+  expect once.most_repeated(5).is_empty()
+
+  readings[50] = 1.0
+  expect fed(4, 100, readings).most_repeated(5)
+    == [Match { start: 50, precedent: 40, score: 0.0, is_flat: false }]
+}
+
+test "a repeat has to score below the square root of the length" {
+  near = fed(4, 8, [1.0, 2.0, 3.0, 4.0, 2.0, 1.0, 4.0, 3.0])
+  expect near.matches().map(found => (found.start, found.score.to_fixed(4))) == [(4, "1.7889")]
+  expect near.most_repeated(1) == near.matches()
+
+  far = fed(4, 8, [1.0, 2.0, 3.0, 4.0, 1.0, 3.0, 4.0, 2.0])
+  expect far.matches().map(found => (found.start, found.score.to_fixed(4))) == [(4, "2.1909")]
+  expect far.most_repeated(1).is_empty() and far.oddest(1) == far.matches()
 }
 
 test "the lists are empty until the warm-up is over" {
