@@ -379,11 +379,17 @@ export fn Profile.oddest(self, count: Size) -> List<Match> {
 // none before it in the list. Flat stretches are left out, or an idle spell would fill the list.
 // If nothing has repeated, they're just the least new, so look at the scores.
 export fn Profile.most_repeated(self, count: Size) -> List<Match> {
-  spec shaped = @matches().filter(found => not found.is_flat)
+  spec repeats = @matches().filter(found => not found.is_flat and found.score < F64(@length).sqrt())
 
-  claim ranking.is_short_list(result, shaped, @length, count)
-  claim ranking.passes_none_over(result, shaped, @length, :lowest_first)
+  claim ranking.is_short_list(result, repeats, @length, count)
+  claim ranking.passes_none_over(result, repeats, @length, :lowest_first)
   claim every found in result { @is_reportable(found) and not found.is_flat }
+  claim every found in result { found.score < F64(@length).sqrt() }
+
+  // Nothing is called a repeat of an idle spell.
+  claim every found in result {
+    not are_all_equal(@stream[found.precedent..found.precedent + @length])
+  }
 
   ranking.best_apart(
     @scored.items().filter(found => not found.is_flat),

@@ -120,8 +120,8 @@ test "after every reading, the lists agree with a plain sort of what add returne
     expect profile.matches() == model
 
     falling = model.sorted_by(found => (-found.score, -found.start))
-    rising =
-      model.sorted_by(found => (found.score, -found.start)).filter(found => not found.is_flat)
+    repeats = model.filter(found => not found.is_flat and found.score < F64(length).sqrt())
+    rising = repeats.sorted_by(found => (found.score, -found.start))
     expect profile.oddest(count) == first_apart(falling, length, count)
     expect profile.most_repeated(count) == first_apart(rising, length, count)
   }
