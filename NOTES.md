@@ -1,7 +1,7 @@
 # Notes
 
 ## Open questions about the spec
-- **Should `most_repeated` list a stretch that never repeated?** Here it does, if there's nothing better, so a lone blip in an idle stream tops both lists. The alternative is a highest score for a repeat.
+None.
 
 ## Rules that must always hold
 1. A stretch is never matched with one that overlaps it or comes later.
@@ -14,6 +14,7 @@
 8. A score is fixed on arrival. A match is kept exactly as it was returned, for as long as its stretch is in the history, even if its precedent leaves.
 9. The precedent is the latest of the candidates of the stretch's own kind that are tied for closest. Only if there's none of its kind is it the latest of the other kind. So a shaped stretch is never matched with a flat one while a shaped one could be its precedent.
 10. A tie is 1e-9 times the square root of the length, and counts as within rounding. So an exact repeat may not score exactly 0.
+11. A repeat is a shaped stretch whose score, as returned, is below the square root of the length. Nothing else is listed as repeated, and no better repeat is left out unless it overlaps a listed one.
 
 ## Other rules
 - In both lists, stretches with equal scores are taken latest first.

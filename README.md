@@ -29,7 +29,7 @@ demo/main.stet watches a press, and draws its two bad strokes. Build and run it 
 | `add(reading)` | Returns a `Match { start, precedent, score, is_flat }` for the stretch that ends with this reading, or none during the warm-up. It fails on a NaN or an infinity. |
 | `add_all(readings)` | Adds a batch and returns its matches, or fails and adds nothing. |
 | `oddest(count)` | Lists the highest-scoring stretches in the history that don't overlap. |
-| `most_repeated(count)` | Lists the lowest-scoring ones that don't overlap, apart from flat ones. |
+| `most_repeated(count)` | Lists the lowest-scoring repeats that don't overlap. |
 | `matches()` | Returns the match of every scored stretch in the history. |
 | `stretch(start)` | Returns a stretch's readings, or none if they aren't all in the history. |
 
@@ -43,7 +43,8 @@ Other languages get the same calls. For Python, `stet build --lib python oddest.
 - **Ties go to the latest.** Every stretch of the same kind whose distance is within 1e-9 × √length of the smallest is tied for closest. So a score can be that much over the smallest distance.
 - **The warm-up** is how many readings must come before a stretch for it to be scored, from `length` to `history - length`. The default is four lengths, or as many as fit. Make it at least one whole cycle plus a length, or parts of the first cycle will look new.
 - **A fault is only new once.** If it happens again within the history, the first time is its precedent.
-- **The lists are rankings.** If nothing odd has happened, `oddest` still lists the least ordinary stretches, and if nothing has repeated, `most_repeated` still lists the least new. So look at their scores.
+- **`oddest` is a ranking.** If nothing odd has happened, it still lists the least ordinary stretches, so look at their scores.
+- **A repeat** is a shaped stretch whose score is below √length. Exactly √length isn't one. `most_repeated` lists nothing else, so it may be short or empty.
 
 ## Cost
 A reading takes time in proportion to the history, since running dot products rule out nearly every candidate and only the rest are compared directly. With a length of 100 and a history of 10,000, that was about 10 µs on one core of a Xeon server. Idle spells, and new shapes that are far from everything earlier, cost about the same. The worst case is history × length, for a stream whose stretches are all nearly but not exactly one shape, such as a ramp with very slight jitter, or a very slow wave with no noise. At the same sizes that took about 300 µs. bench/main.stet times both.
@@ -57,7 +58,8 @@ Memory is roughly 300 bytes for each reading of history. A list takes time in pr
 - `is_flat` is true exactly when the stretch's readings are all equal. The score is exactly 0 if the stretch and its precedent are both flat, and exactly √length if just one is.
 - `add` returns a match exactly when the warm-up is over. `add_all` returns one for each stretch that ends in the batch and starts after the warm-up, in order. No stretch that started during the warm-up is ever returned or listed.
 - `matches` holds exactly what those calls returned, unchanged, for as long as each stretch is in the history. The lists are drawn from those matches.
-- Listed stretches never overlap. A stretch with a better score, or a later one with the same score, is only passed over if it overlaps one that's higher in the list, or if it's flat and the list is `most_repeated`. A list is only short if nothing more would fit.
+- Listed stretches never overlap. A stretch with a better score, or a later one with the same score, is only passed over if it overlaps one that's higher in the list, or if it isn't a repeat and the list is `most_repeated`. A list is only short if nothing more would fit.
+- Everything in `most_repeated` is shaped, scored below √length, and has a shaped precedent.
 - `stretch` returns the readings that were added at those positions, and none exactly when they aren't all in the history.
 - A reading or a batch is refused exactly when it has a NaN or an infinity. Then nothing changes, and the failure gives the first such reading's position.
 - The number of items that a profile stores is bounded by its history, and no index goes out of range.

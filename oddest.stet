@@ -375,9 +375,9 @@ export fn Profile.oddest(self, count: Size) -> List<Match> {
   ranking.best_apart(@matches(), @length, :highest_first, count)
 }
 
-// Up to `count` of the matches, lowest score first. Each is the most faithful repeat that overlaps
-// none before it in the list. Flat stretches are left out, or an idle spell would fill the list.
-// If nothing has repeated, they're just the least new, so look at the scores.
+// Up to `count` of the repeats, lowest score first. Each is the most faithful that overlaps none
+// before it in the list. A repeat is a shaped stretch that scored below the square root of the
+// length, so the list may be short or empty.
 export fn Profile.most_repeated(self, count: Size) -> List<Match> {
   spec repeats = @matches().filter(found => not found.is_flat and found.score < F64(@length).sqrt())
 
@@ -389,10 +389,16 @@ export fn Profile.most_repeated(self, count: Size) -> List<Match> {
   // Nothing is called a repeat of an idle spell.
   claim every found in result {
     not are_all_equal(@stream[found.precedent..found.precedent + @length])
+  } by {
+    prove is_true_to(found, @stream, @length)
+    flat_rule(
+      @stream[found.start..found.start + @length],
+      @stream[found.precedent..found.precedent + @length],
+    )
   }
 
   ranking.best_apart(
-    @scored.items().filter(found => not found.is_flat),
+    @scored.items().filter(found => not found.is_flat and found.score < F64(@length).sqrt()),
     @length,
     :lowest_first,
     count,
