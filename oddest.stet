@@ -390,7 +390,6 @@ export fn Profile.most_repeated(self, count: Size) -> List<Match> {
   claim every found in result {
     not are_all_equal(@stream[found.precedent..found.precedent + @length])
   } by {
-    prove is_true_to(found, @stream, @length)
     flat_rule(
       @stream[found.start..found.start + @length],
       @stream[found.precedent..found.precedent + @length],

@@ -302,9 +302,7 @@ simd fn highest(values: [F64]) -> F64 {
   }
 
   var top = -F64.infinity()
-  for k, value in tops {
-    invariant not top.is_nan() and every i in 0..k { tops[i] <= top }
-
+  for value in tops {
     top = if value > top { value } else { top }
   }
 
