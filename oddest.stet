@@ -30,7 +30,11 @@ pub data Match {
   is_flat: Bool,
 }
 
-pub type BadSetting = length_too_short | history_too_short | warm_up_out_of_range
+pub type BadSetting =
+  | length_too_short
+  | history_too_short
+  | warm_up_out_of_range
+  | alarm_level_out_of_range
 
 BadSetting is Shown {
   fn text(self) -> Text {
@@ -38,6 +42,8 @@ BadSetting is Shown {
       :length_too_short => "length must be at least 2"
       :history_too_short => "history must be at least twice the length"
       :warm_up_out_of_range => "warm_up must be from length to history minus length"
+      :alarm_level_out_of_range =>
+        "alarm_level must be at least 0 and below twice the square root of the length"
     }
   }
 }
@@ -53,6 +59,7 @@ pub type Profile {
   pub readonly length: Int,
   pub readonly history: Int,
   pub readonly warm_up: Int,
+  pub readonly alarm_level: F64?,
   // How many readings have been added, which is also the position of the next one.
   pub readonly count: Size,
   search: Search,
@@ -198,11 +205,20 @@ pub proof fn score_range(a: [F64], b: [F64]) {
 
 // Compares stretches of `length` readings, within the latest `history` readings. A stretch is
 // scored only if at least `warm_up` readings came before it. By default that's four lengths, or as
-// many as the history has room for.
-export fn Profile.new(length: Int, history: Int, warm_up: Int? = none) -> Profile fails BadSetting {
+// many as the history has room for. A stretch is alarming if it scores above `alarm_level`.
+export fn Profile.new(
+  length: Int,
+  history: Int,
+  warm_up: Int? = none,
+  alarm_level: F64? = none,
+) -> Profile fails BadSetting {
   spec wanted = warm_up else min(4 * length, history - length)
+  spec sizes_fit = 2 <= length <= wanted <= history - length
+  spec is_level_bad = alarm_level is some(given) and not (0.0 <= given < 2.0 * F64(length).sqrt())
 
-  claim succeeds == (2 <= length <= wanted <= history - length)
+  claim succeeds == (sizes_fit and not is_level_bad)
+  claim (fails :alarm_level_out_of_range) == (sizes_fit and is_level_bad)
+  claim if succeeds { identical(result.alarm_level, alarm_level) }
   claim if succeeds { result.length == length and result.history == history }
   claim if succeeds { result.warm_up == wanted and result.count == 0 }
   claim if succeeds { result.estimate_has_held }
@@ -216,11 +232,15 @@ export fn Profile.new(length: Int, history: Int, warm_up: Int? = none) -> Profil
   }
 
   if not (length <= wait <= room) { fail :warm_up_out_of_range }
+  if alarm_level is some(level) and not (0.0 <= level < 2.0 * F64(length).sqrt()) {
+    fail :alarm_level_out_of_range
+  }
 
   Profile {
     length,
     history,
     warm_up: wait,
+    alarm_level,
     count: 0,
     search: Search.new(length, history),
     scored: Recent.new(room + 1),
@@ -417,5 +437,8 @@ pub spec fn Profile.has_kept(self, added: [Match], before: Profile) -> Bool {
 }
 
 spec fn has_same_settings(a: Profile, b: Profile) -> Bool {
-  a.length == b.length and a.history == b.history and a.warm_up == b.warm_up
+  a.length == b.length
+    and a.history == b.history
+    and a.warm_up == b.warm_up
+    and identical(a.alarm_level, b.alarm_level)
 }
