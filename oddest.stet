@@ -10,6 +10,7 @@ part proofs/closest
 
 must only panic explicitly
 
+import ./internal/incidents { Incidents }
 import ./internal/ranking
 import ./internal/recent { Recent, latest }
 import ./internal/search { Candidate, Search }
@@ -28,6 +29,21 @@ pub data Match {
   score: F64,
   // Whether all of the stretch's readings are equal.
   is_flat: Bool,
+  // The start of the stretch's incident, or none if it isn't alarming. It equals `start` just once
+  // for each incident, which is the time to send an alert.
+  incident: Int? = none,
+}
+
+// A run of alarming stretches, each of which overlaps the one before.
+pub data Incident {
+  // The positions of the first and last readings in its alarming stretches.
+  start: Int,
+  end: Int,
+  // The highest-scoring of their matches, and the latest if several are equal.
+  peak: Match,
+  // Whether a stretch that's yet to be scored could join it.
+  is_open: Bool,
+  is_accepted: Bool,
 }
 
 pub type BadSetting =
@@ -64,6 +80,7 @@ pub type Profile {
   pub readonly count: Size,
   search: Search,
   scored: Recent<Match>,
+  raised: Incidents,
   // Every reading that has been accepted. It's only for claims, and takes no memory.
   pub readonly stream: ProofOnly<List<F64>> = proof_only([]),
   // Whether the products' error estimate has held after every reading. It's only for claims too.
@@ -76,6 +93,9 @@ pub type Profile {
   claim @search.length() == @length and @search.history() == @history
   claim @stream.size == @count and identical(@search.readings(), latest(@stream, @history))
   claim @scored.capacity == @history - @length + 1
+  claim @raised.length == @length and @raised.history == @history
+  claim identical(@raised.level, @alarm_level)
+  claim @raised.next == max(@warm_up, @count - @length + 1)
 
   // There's a match for each stretch in the history that started after the warm-up, and no other.
   claim @scored.items().size == max(0, @count - @length + 1 - @first_scored())
@@ -244,6 +264,7 @@ export fn Profile.new(
     count: 0,
     search: Search.new(length, history),
     scored: Recent.new(room + 1),
+    raised: Incidents.new(length, history, wait, alarm_level),
   }
 }
 
@@ -291,12 +312,12 @@ export fn Profile.add(edit self, reading: F64) -> Match? fails NotFinite {
   if start < @warm_up { return none }
 
   nearest = @search.nearest()
-  found = Match {
+  found = @raised.record(Match {
     start,
     precedent: @count - @search.readings().size + nearest.index,
     score: nearest.distance * F64(@length).sqrt(),
     is_flat: @search.is_newest_flat(),
-  }
+  })
 
   proof nearest_is_closest(@search, nearest, found, @stream)
   @scored.push(found)
@@ -382,6 +403,14 @@ export fn Profile.matches(self) -> List<Match> {
   claim every found in result { @is_reportable(found) }
 
   copy @scored.items()
+}
+
+// The incidents whose last reading is in the history, oldest first. Each keeps its start and its
+// peak even after those have left.
+export fn Profile.incidents(self) -> List<Incident> {
+  claim identical(result, @raised.listed)
+
+  @raised.listed
 }
 
 // Up to `count` of the matches, highest score first. Each is the oddest that overlaps none before

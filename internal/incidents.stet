@@ -1,0 +1,49 @@
+// Groups alarming stretches into incidents.
+
+import ../oddest { Incident, Match }
+
+pub type Incidents {
+  pub readonly length: Int,
+  pub readonly history: Int,
+  pub readonly level: F64?,
+  // The position of the next stretch to be scored.
+  pub readonly next: Int,
+  // The incidents that end in the history, oldest first.
+  pub readonly listed: List<Incident> = [],
+}
+  claim 2 <= @length <= @history / 2 and @length <= @next
+
+pub fn Incidents.new(length: Int, history: Int, warm_up: Int, level: F64?) -> Incidents {
+  require 2 <= length <= history / 2, length <= warm_up
+
+  Incidents { length, history, level, next: warm_up }
+}
+
+// Takes the next stretch's match, and returns it with its incident, if it's alarming.
+pub fn Incidents.record(edit self, take found: Match) -> Match {
+  require found.start == @next, found.incident is none, @next <= Int.max_value() - @length
+
+  end = found.start + @length - 1
+  if @level is some(level) and found.score > level {
+    if edit @listed.last() is some(latest) and latest.is_open {
+      found.incident = latest.start
+      latest.end = end
+      if found.score >= latest.peak.score { latest.peak = found }
+    } else {
+      found.incident = found.start
+      @listed.push(Incident {
+        start: found.start,
+        end,
+        peak: found,
+        is_open: true,
+        is_accepted: false,
+      })
+    }
+  } else if edit @listed.last() is some(latest) {
+    latest.is_open = found.start < latest.end
+  }
+
+  if @listed.first() is some(oldest) and oldest.end <= end - @history { _ = @listed.remove(0) }
+  @next += 1
+  found
+}
