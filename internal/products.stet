@@ -59,7 +59,10 @@ pub type Products {
   // These have an item for each candidate, oldest first.
   likeness: List<F64> = [],
   errors: List<F64> = [],
-  // The highest likeness in each block.
+  // Whether each candidate is set aside, or empty if none is. Its product still slides, since the
+  // same pair moves on to other stretches.
+  pub readonly aside: List<Bool> = [],
+  // The highest likeness in each block, of the candidates that aren't set aside.
   peaks: List<F64> = [],
   // No error is over this. `sharpen` can lower it until the next reading.
   error_bound: F64 = error_limit,
@@ -69,15 +72,20 @@ pub type Products {
   claim are_in_step(@leaving, @carry) and are_in_step(@entering, @carry)
   claim are_in_step(@flatness, @carry)
   claim @likeness.size == max(0, @stretch_count() - @length) and @errors.size == @likeness.size
+  claim @aside.is_empty() or @aside.size == @likeness.size
   claim @peaks.size == @likeness.size.ceil_div(block_size)
   claim every peak in @peaks { not peak.is_nan() }
-  claim every index, likeness in @likeness { not (likeness > @peaks[index / block_size]) }
+  claim every index, likeness in @likeness {
+    @is_set_aside(index) or not (likeness > @peaks[index / block_size])
+  }
 
 pub spec fn Products.capacity(self) -> Int { @carry.capacity }
 pub spec fn Products.stretch_count(self) -> Int { @carry.items().size }
 
+pub fn Products.is_set_aside(self, index: Int) -> Bool { @aside.get(index) == true }
+
 pub spec fn Products.reaches(self, index: Int, bar: F64) -> Bool {
-  0 <= index < @likeness.size and @likeness[index] >= bar
+  0 <= index < @likeness.size and @likeness[index] >= bar and not @is_set_aside(index)
 }
 
 // For candidates of the newest stretch's kind, no likeness is more than the tolerance below what
@@ -85,7 +93,7 @@ pub spec fn Products.reaches(self, index: Int, bar: F64) -> Bool {
 // It's tested, and not proved.
 pub spec fn Products.are_sound(self, stretches: Stretches) -> Bool {
   every index in 0..=stretches.newest() - @length {
-    if stretches.is_same_kind(index) {
+    if stretches.is_same_kind(index) and not @is_set_aside(index) {
       @reaches(index, likeness_at(stretches.distance_to(index)) - @tolerance())
     }
   }
@@ -111,11 +119,12 @@ pub fn Products.new(length: Int, capacity: Int) -> Products {
 }
 
 // Moves on to the newest stretch. It has to be called once for each stretch.
-pub fn Products.advance(edit self, stretches: Stretches) {
+pub fn Products.advance(edit self, stretches: Stretches, aside: [Bool] = []) {
   require stretches.newest() == min(@carry.items().size, @carry.capacity - 1)
+  require aside.is_empty() or aside.size == stretches.newest() - @length + 1
 
   claim @length == old @length and @capacity() == (old self).capacity()
-  claim @stretch_count() == stretches.newest() + 1
+  claim @stretch_count() == stretches.newest() + 1 and identical(@aside, aside)
 
   // The very first stretch has none before it, but no product is ever slid onto it.
   previous = stretches.at(max(0, stretches.newest() - 1))
@@ -132,6 +141,8 @@ pub fn Products.advance(edit self, stretches: Stretches) {
     @errors.insert(0, F64.nan())
   }
 
+  @aside.clear()
+  @aside.extend(aside)
   @error_bound = error_limit
   @peaks.clear()
   for from in 0..candidates by block_size {
@@ -149,7 +160,7 @@ pub fn Products.advance(edit self, stretches: Stretches) {
       refresh(edit @likeness[from..to], edit @errors[from..to], stretches, from, error_limit)
     }
 
-    @peaks.push(highest(@likeness[from..to]))
+    @peaks.push(peak_of(@likeness, @aside, from, to))
   }
 }
 
@@ -160,7 +171,7 @@ pub fn Products.sharpen(edit self, stretches: Stretches, tie: F64) {
   require @likeness.size <= stretches.newest()
 
   claim @length == old @length and @capacity() == (old self).capacity()
-  claim @stretch_count() == (old self).stretch_count()
+  claim @stretch_count() == (old self).stretch_count() and identical(@aside, old @aside)
 
   // At this distance, a tie is worth distance * tie of likeness. Half of that is left for rounding.
   top = highest(@peaks)
@@ -168,13 +179,13 @@ pub fn Products.sharpen(edit self, stretches: Stretches, tie: F64) {
   bound = distance * tie / 2.0 / error_unit(@length) - fresh_error(@length)
   if not (top > mixed_likeness and fresh_error(@length) < bound < error_limit) { return }
 
-  // Ties that fit in one block aren't worth counting.
+  // Ties that fit in one block aren't worth counting, unless an incident is making them last.
   bar = top - @tolerance()
-  if @peaks.count(peak => peak >= bar) < 2 { return }
+  if @aside.is_empty() and @peaks.count(peak => peak >= bar) < 2 { return }
 
   // Both costs are for each reading. An error grows by about 2 a slide, and the passes here cost
   // about as much for each candidate as comparing 4 readings does.
-  comparing = F64(@likeness.count(likeness => likeness >= bar)) * F64(@length)
+  comparing = F64(@count_contenders(bar)) * F64(@length)
   refreshing = F64(@likeness.size) * (4.0 + 2.0 * F64(@length) / (bound - fresh_error(@length)))
   if comparing <= refreshing { return }
 
@@ -186,8 +197,24 @@ pub fn Products.sharpen(edit self, stretches: Stretches, tie: F64) {
 
     to = min(from + block_size, candidates)
     refresh(edit @likeness[from..to], edit @errors[from..to], stretches, from, bound)
-    @peaks.push(highest(@likeness[from..to]))
+    @peaks.push(peak_of(@likeness, @aside, from, to))
   }
+}
+
+fn Products.count_contenders(self, bar: F64) -> Size {
+  var total: Size = 0
+  for block, peak in @peaks {
+    if peak < bar { continue }
+    from = block * block_size
+    to = min(from + block_size, @likeness.size)
+    total += if @aside.is_empty() {
+      @likeness[from..to].count(likeness => likeness >= bar)
+    } else {
+      remaining(@likeness[from..to], @aside[from..to]).count(likeness => likeness >= bar)
+    }
+  }
+
+  total
 }
 
 // Returns the latest candidate before `end` whose likeness reaches the bar.
@@ -201,7 +228,7 @@ pub fn Products.contender_before(self, end: Int, bar: F64) -> Int? {
   for block in reverse 0..end.ceil_div(block_size) {
     if @peaks[block] < bar { continue }
     for index in reverse block * block_size..min((block + 1) * block_size, end) {
-      if @likeness[index] >= bar { return index }
+      if @likeness[index] >= bar and not @is_set_aside(index) { return index }
     }
   }
 
@@ -211,10 +238,12 @@ pub fn Products.contender_before(self, end: Int, bar: F64) -> Int? {
 // The candidate with the highest likeness. A search that starts there has the least left to
 // compare.
 pub fn Products.likeliest(self) -> Int {
-  require @likeness.size > 0
+  proved require any index in 0..@likeness.size { not @is_set_aside(index) }
 
-  claim 0 <= result < @likeness.size
-  claim every likeness in @likeness { not (likeness > @likeness[result]) }
+  claim 0 <= result < @likeness.size and not @is_set_aside(result)
+  claim every index, likeness in @likeness {
+    @is_set_aside(index) or not (likeness > @likeness[result])
+  }
 
   @contender_before(@likeness.size, highest(@peaks))
     else panic("each peak is a candidate's likeness")
@@ -282,6 +311,29 @@ simd fn slide(edit likeness: [F64], edit errors: [F64], newest: Slide, earlier: 
   }
 
   untrusted == 0
+}
+
+fn peak_of(likeness: [F64], aside: [Bool], from: Size, to: Size) -> F64 {
+  require from <= to <= likeness.size, to - from <= block_size
+  require aside.is_empty() or aside.size == likeness.size
+
+  claim not result.is_nan()
+  claim every i in from..to { aside.get(i) == true or not (likeness[i] > result) }
+
+  if aside.is_empty() { return highest(likeness[from..to]) }
+  highest(remaining(likeness[from..to], aside[from..to]))
+}
+
+// A whole block, with minus infinity wherever it has no candidate or one that's set aside.
+simd fn remaining(likeness: [F64], aside: [Bool]) -> [F64; block_size] {
+  require aside.size == likeness.size, likeness.size <= block_size
+
+  var block = [-F64.infinity(); block_size]
+  for i, value in likeness {
+    block[i] = if aside[i] { -F64.infinity() } else { value }
+  }
+
+  block
 }
 
 simd fn highest(values: [F64]) -> F64 {

@@ -1,6 +1,7 @@
 // Keeps the history, and finds the earlier stretch that's closest to the newest one.
 //
-// A stretch's kind is flat or shaped. Only candidates of the newest one's kind compete.
+// A stretch's kind is flat or shaped. Only candidates of the newest one's kind compete, and only
+// if they aren't set aside.
 
 import ./products { Products }
 import ./recent { latest }
@@ -29,25 +30,32 @@ pub fn Search.new(length: Int, history: Int) -> Search {
   }
 }
 
-// The reading has to be finite.
-pub fn Search.push(edit self, reading: F64) {
+// The reading has to be finite. `aside` says which of the new stretch's candidates are set aside,
+// and may be empty if none is.
+pub fn Search.push(edit self, reading: F64, aside: [Bool] = []) {
+  proved require aside.is_empty()
+    or aside.size == min(@readings().size + 1, @history()) - 2 * @length() + 1
+
+  claim identical(@aside(), aside)
   claim @length() == (old self).length() and @history() == (old self).history()
   claim identical(@readings(), latest((old self).readings() + [reading], @history()))
 
   @stretches.push(reading)
   if @stretches.newest() < 0 { return }
-  @products.advance(@stretches)
+  @products.advance(@stretches, aside)
   @products.sharpen(@stretches, tie)
 }
 
 // Looks among the stretches that end before the newest one starts, and returns the latest that's
 // tied with the closest. If none is of its kind, they're all equally far, and it returns the
-// latest.
+// latest. Any that are set aside are left out, and one has to remain.
 //
 // The running products only rule candidates out. Those that they can't tell apart are compared
 // directly, since a product near 1 has too few digits left to give a small distance.
 pub fn Search.nearest(self) -> Candidate {
   require @stretches.newest() >= @stretches.length
+
+  proved require @has_candidate()
 
   claim 0 <= result.index <= @stretches.newest() - @length()
   claim identical(result.distance, @distance_to(result.index))
@@ -55,7 +63,7 @@ pub fn Search.nearest(self) -> Candidate {
   claim if @is_sound() { @is_nearest(result) }
 
   candidates = @stretches.newest() - @stretches.length + 1
-  likeliest = @likeliest() else return @compare(candidates - 1)
+  likeliest = @likeliest() else return @compare(@latest_remaining())
   var best = @latest_tied_with(likeliest, candidates)
   spec var strongest = likeliest.index
 
@@ -64,7 +72,7 @@ pub fn Search.nearest(self) -> Candidate {
   while best.distance > tie {
     invariant 0 <= end <= best.index < candidates and 0 <= strongest < candidates
     invariant identical(best.distance, @distance_to(best.index))
-    invariant @is_same_kind(best.index) and @is_same_kind(strongest)
+    invariant @competes(best.index) and @competes(strongest)
     invariant if @is_sound() { @is_unbeaten_from(end, best) }
     invariant if @is_sound() { @beats_all_from(best.index + 1, strongest) }
     invariant if @is_sound() { best.distance <= @distance_to(strongest) + tie }
@@ -75,7 +83,7 @@ pub fn Search.nearest(self) -> Candidate {
     if rival.distance + 3.0 * tie < best.distance {
       // None of those in between beat `best`, so they're all too far to be tied with this one.
       prove every other in end + 1..candidates {
-        if @is_sound() and @is_same_kind(other) { rival.distance + tie < @distance_to(other) }
+        if @is_sound() and @competes(other) { rival.distance + tie < @distance_to(other) }
       } by {
         wide_win_has_no_ties(rival.distance, best.distance, @distance_to(other))
       }
@@ -92,24 +100,42 @@ pub fn Search.nearest(self) -> Candidate {
   best
 }
 
-// A candidate to start from, or none if none is of the newest stretch's kind. That's settled by the
-// stretches themselves, so it doesn't depend on the products' error estimate.
+fn Search.latest_remaining(self) -> Int {
+  proved require @has_candidate()
+
+  claim 0 <= result < @candidates() and not @is_set_aside(result)
+  claim every later in result + 1..@candidates() { @is_set_aside(later) }
+
+  var index = @stretches.newest() - @stretches.length
+  while @products.is_set_aside(index) {
+    decreases index
+
+    index -= 1
+  }
+
+  index
+}
+
+// A candidate to start from, or none if none competes. That's settled by the stretches
+// themselves, so it doesn't depend on the products' error estimate.
 fn Search.likeliest(self) -> Candidate? {
   require @stretches.newest() >= @stretches.length
+
+  proved require @has_candidate()
 
   claim if result is some(first) {
     0 <= first.index < @candidates()
       and identical(first.distance, @distance_to(first.index))
-      and @is_same_kind(first.index)
+      and @competes(first.index)
   } else {
-    every index in 0..@candidates() { not @is_same_kind(index) }
+    every index in 0..@candidates() { not @competes(index) }
   }
 
   likeliest = @products.likeliest()
-  if @stretches.is_same_kind(likeliest) { return @compare(likeliest) }
+  if @is_eligible(likeliest) { return @compare(likeliest) }
 
   for index in 0..=@stretches.newest() - @stretches.length {
-    if @stretches.is_same_kind(index) { return @compare(index) }
+    if @is_eligible(index) { return @compare(index) }
   }
 
   none
@@ -122,7 +148,7 @@ fn Search.rival_before(self, end: Int, best: Candidate) -> Candidate? {
   claim if result is some(rival) {
     0 <= rival.index < end
       and identical(rival.distance, @distance_to(rival.index))
-      and @is_same_kind(rival.index)
+      and @competes(rival.index)
       and rival.distance + tie < best.distance
   }
 
@@ -159,10 +185,10 @@ fn Search.rival_before(self, end: Int, best: Candidate) -> Candidate? {
 fn Search.latest_tied_with(self, rival: Candidate, end: Int) -> Candidate {
   require 0 <= rival.index < end <= @stretches.newest() - @stretches.length + 1
 
-  proved require identical(rival.distance, @distance_to(rival.index)), @is_same_kind(rival.index)
+  proved require identical(rival.distance, @distance_to(rival.index)), @competes(rival.index)
 
   claim rival.index <= result.index < end and identical(result.distance, @distance_to(result.index))
-  claim @is_same_kind(result.index)
+  claim @competes(result.index)
   claim if @is_sound() { result.distance <= rival.distance + tie }
   claim if @is_sound() {
     every later in result.index + 1..end { @is_out_of_reach(later, rival.distance + tie) }
@@ -185,19 +211,19 @@ fn Search.latest_tied_with(self, rival: Candidate, end: Int) -> Candidate {
   rival
 }
 
-// The latest candidate before `end` that's of the right kind, and that the products can't show to
-// be farther than `reach`.
+// The latest candidate before `end` that competes, and that the products can't show to be
+// farther than `reach`.
 fn Search.contender_before(self, end: Int, reach: F64) -> Int? {
   require 0 <= end <= @stretches.newest() - @stretches.length + 1
 
   claim if result is some(index) { 0 <= index < end }
-  claim if result is some(index) { @is_same_kind(index) }
+  claim if result is some(index) { @competes(index) }
   claim if @is_sound() and reach <= 3.0 {
     every skipped in (result else -1) + 1..end { @is_out_of_reach(skipped, reach) }
   }
 
   prove every index in 0..end {
-    if @is_sound() and @is_same_kind(index) and @distance_to(index) <= reach <= 3.0 {
+    if @is_sound() and @competes(index) and @distance_to(index) <= reach <= 3.0 {
       @products.reaches(index, @products.bar_for(reach))
     }
   } by {
@@ -213,11 +239,17 @@ fn Search.contender_before(self, end: Int, reach: F64) -> Int? {
 
     decreases before
 
-    if @stretches.is_same_kind(index) { return index }
+    if @is_eligible(index) { return index }
     before = index
   }
 
   none
+}
+
+fn Search.is_eligible(self, index: Int) -> Bool {
+  require 0 <= index <= @stretches.newest()
+
+  not @products.is_set_aside(index) and @stretches.is_same_kind(index)
 }
 
 fn Search.compare(self, index: Int) -> Candidate {
@@ -242,6 +274,13 @@ pub fn Search.is_newest_flat(self) -> Bool {
 pub spec fn Search.length(self) -> Int { @stretches.length }
 pub spec fn Search.history(self) -> Int { @stretches.readings.capacity }
 
+pub spec fn Search.aside(self) -> [Bool] { @products.aside }
+pub spec fn Search.is_set_aside(self, index: Int) -> Bool { @aside().get(index) == true }
+
+pub spec fn Search.has_candidate(self) -> Bool {
+  any index in 0..@candidates() { not @is_set_aside(index) }
+}
+
 pub spec fn Search.distance_to(self, index: Int) -> F64 {
   opaque
 
@@ -250,15 +289,16 @@ pub spec fn Search.distance_to(self, index: Int) -> F64 {
   shape.between(latest(@readings(), @length()), @readings()[index..index + @length()])
 }
 
-pub spec fn Search.is_same_kind(self, index: Int) -> Bool {
+pub spec fn Search.competes(self, index: Int) -> Bool {
   opaque
 
   require 0 <= index <= @readings().size - @length()
 
-  claim result == @stretches.is_same_kind(index)
+  claim result == @is_eligible(index)
 
-  shape.are_all_equal(latest(@readings(), @length()))
-    == shape.are_all_equal(@readings()[index..index + @length()])
+  not @is_set_aside(index)
+    and shape.are_all_equal(latest(@readings(), @length()))
+      == shape.are_all_equal(@readings()[index..index + @length()])
 }
 
 pub spec fn Search.is_sound(self) -> Bool {
@@ -266,7 +306,7 @@ pub spec fn Search.is_sound(self) -> Bool {
 
   claim if result {
     every index in 0..@candidates() {
-      if @is_same_kind(index) { 0.0 <= @distance_to(index) <= 2.0 }
+      if @competes(index) { 0.0 <= @distance_to(index) <= 2.0 }
     }
   }
 
@@ -278,9 +318,10 @@ pub spec fn Search.candidates(self) -> Int { @readings().size - 2 * @length() + 
 pub spec fn Search.keeps_to_its_kind(self, best: Candidate) -> Bool {
   require 0 <= best.index < @candidates()
 
-  @is_same_kind(best.index)
-    or (best.index == @candidates() - 1
-      and every index in 0..@candidates() { not @is_same_kind(index) })
+  @competes(best.index)
+    or (not @is_set_aside(best.index)
+      and (every later in best.index + 1..@candidates() { @is_set_aside(later) })
+      and every index in 0..@candidates() { not @competes(index) })
 }
 
 // Of the candidates that compete, none beats this one by over a tie, and one does beat all of the
@@ -302,8 +343,8 @@ spec fn Search.beats_all_from(self, from: Int, rival: Int) -> Bool {
   require from >= 0, 0 <= rival < @candidates()
 
   every other in from..@candidates() {
-    if @is_same_kind(other) {
-      @is_same_kind(rival) and @distance_to(rival) + tie < @distance_to(other)
+    if @competes(other) {
+      @competes(rival) and @distance_to(rival) + tie < @distance_to(other)
     }
   }
 }
@@ -311,13 +352,13 @@ spec fn Search.beats_all_from(self, from: Int, rival: Int) -> Bool {
 spec fn Search.withstands(self, best: Candidate, other: Int) -> Bool {
   require 0 <= other < @candidates()
 
-  not @is_same_kind(other) or best.distance <= @distance_to(other) + tie
+  not @competes(other) or best.distance <= @distance_to(other) + tie
 }
 
 spec fn Search.is_out_of_reach(self, index: Int, reach: F64) -> Bool {
   require 0 <= index < @candidates()
 
-  not @is_same_kind(index) or reach < @distance_to(index)
+  not @competes(index) or reach < @distance_to(index)
 }
 
 // These three are plain for real numbers. They say that rounding doesn't spoil them.

@@ -50,3 +50,48 @@ test "a crowd of equally distant stretches isn't compared one by one" {
     expect search.contender_before(best.index, best.distance - tie) is none
   }
 }
+
+// Sets aside the candidates from index `first` on, in a history that isn't full yet.
+fn Search.push_setting_aside(edit self, reading: F64, first: Int) {
+  candidates = max(0, @stretches.newest() + 2 - @stretches.length)
+  @push(reading, List.filled_by(candidates, index => index >= first))
+}
+
+test "the products pass over closer candidates that are set aside" {
+  var search = Search.new(16, 2000)
+  for position, reading in signals.generate(:noise, 400, 1)
+      + signals.generate(:exact_cycle, 600, 1) {
+    search.push_setting_aside(reading, 385)
+    if position < 500 { continue }
+
+    best = search.nearest()
+    expect best.index < 385 and search.products.likeliest() == best.index
+    bar = search.products.bar_for(best.distance + tie)
+    expect search.products.contender_before(position - 30, bar) == best.index
+    expect search.products.contender_before(best.index, bar) is none
+  }
+}
+
+test "a crowd of ties isn't compared one by one when closer candidates are set aside" {
+  // The shorter hum fits in one block of candidates.
+  hum = each(350, 800)
+  var search = Search.new(100, 2000)
+  for position in 0..hum + 400 {
+    bump = if position >= hum and position % 50 == 0 { 0.5 } else { 0.0 }
+    search.push_setting_aside(F64(position % 2) + bump, hum - 99)
+    if position < hum { continue }
+
+    best = search.nearest()
+    expect best.index < hum - 99
+    expect search.contender_before(best.index, best.distance - tie) is none
+  }
+}
+
+test "if all of its own kind are set aside, a stretch takes the latest that remains" {
+  var search = Search.new(4, 100)
+  for reading in List.filled(20, 0.0) + signals.generate(:noise, 30, 1) {
+    search.push_setting_aside(reading, 14)
+  }
+
+  expect search.nearest() == Candidate { index: 13, distance: 1.0 }
+}

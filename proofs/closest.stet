@@ -37,7 +37,7 @@ proof fn nearest_is_closest(search: Search, nearest: Candidate, found: Match, st
   spec oldest = stream.size - search.readings().size
 
   require identical(search.readings(), latest(stream, search.history()))
-  require 0 <= nearest.index < search.candidates()
+  require 0 <= nearest.index < search.candidates(), search.aside().is_empty()
   require identical(nearest.distance, search.distance_to(nearest.index))
   require found.start == stream.size - length, found.precedent == oldest + nearest.index
 
@@ -49,11 +49,11 @@ proof fn nearest_is_closest(search: Search, nearest: Candidate, found: Match, st
 
   prove every index in 0..search.candidates() {
     identical(search.distance_to(index), apart(stream, length, found.start, oldest + index))
-      and search.is_same_kind(index) == are_same_kind(stream, length, found.start, oldest + index)
+      and search.competes(index) == are_same_kind(stream, length, found.start, oldest + index)
   }
 
   prove every other in oldest..=found.start - length {
     identical(search.distance_to(other - oldest), apart(stream, length, found.start, other))
-      and search.is_same_kind(other - oldest) == are_same_kind(stream, length, found.start, other)
+      and search.competes(other - oldest) == are_same_kind(stream, length, found.start, other)
   }
 }
