@@ -17,7 +17,8 @@ import ./internal/search { Candidate, Search }
 import ./internal/shape { are_all_equal }
 
 // A stretch, and the closest one of its own kind, flat or shaped, that came before it. Only if the
-// history has no such stretch is the precedent the latest one of the other kind.
+// history has no such stretch is the precedent the latest one of the other kind. A stretch that
+// shares a reading with an unaccepted incident is set aside, and is never a precedent.
 pub data Match {
   // The position of the stretch's first reading.
   start: Int,
@@ -303,7 +304,8 @@ export fn Profile.add(edit self, reading: F64) -> Match? fails NotFinite {
     later_readings_change_nothing(found, @stream, reading, @length, @history)
   }
 
-  @search.push(reading)
+  @raised.leave_a_candidate()
+  @search.push(reading, @raised.aside)
   @witness = proof_only(if @estimate_has_held { some(@search) } else { @witness })
   @estimate_has_held = proof_only(@estimate_has_held and @search.is_sound())
   @stream = proof_only(@stream + [reading])

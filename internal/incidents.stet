@@ -1,4 +1,4 @@
-// Groups alarming stretches into incidents.
+// Groups alarming stretches into incidents, and keeps track of the candidates that they set aside.
 
 import ../oddest { Incident, Match }
 
@@ -10,6 +10,9 @@ pub type Incidents {
   pub readonly next: Int,
   // The incidents that end in the history, oldest first.
   pub readonly listed: List<Incident> = [],
+  // Whether each candidate of the next stretch is set aside, oldest first. It's empty while nothing
+  // is listed, so that a healthy stream doesn't pay for it.
+  pub readonly aside: List<Bool> = [],
 }
   claim 2 <= @length <= @history / 2 and @length <= @next
 
@@ -17,6 +20,13 @@ pub fn Incidents.new(length: Int, history: Int, warm_up: Int, level: F64?) -> In
   require 2 <= length <= history / 2, length <= warm_up
 
   Incidents { length, history, level, next: warm_up }
+}
+
+// Accepts every incident, if the next stretch would otherwise have no candidate.
+pub fn Incidents.leave_a_candidate(edit self) {
+  if @aside.last() != true or @aside.has(false) { return }
+  for edit incident in @listed { incident.is_accepted = true }
+  @aside = List.filled(@aside.size, false)
 }
 
 // Takes the next stretch's match, and returns it with its incident, if it's alarming.
@@ -44,6 +54,21 @@ pub fn Incidents.record(edit self, take found: Match) -> Match {
   }
 
   if @listed.first() is some(oldest) and oldest.end <= end - @history { _ = @listed.remove(0) }
+
+  if @listed.is_empty() {
+    @aside.clear()
+  } else {
+    // The stretch that ends where this one starts becomes a candidate. No later alarm can reach it,
+    // and an incident is at least a stretch long, so only the last two can touch it.
+    room = @history - 2 * @length + 1
+    candidate = found.start - @length + 1
+    @aside.grow_to(min(candidate, room), false)
+    @aside.push(
+      @listed.last_items(2).any(incident => not incident.is_accepted and candidate <= incident.end)
+    )
+    if @aside.size > room { _ = @aside.remove(0) }
+  }
+
   @next += 1
   found
 }

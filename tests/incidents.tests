@@ -1,4 +1,6 @@
 import oddest { Match, Profile }
+import ./model { check_scores }
+import ./signals { Signal }
 
 fn fed(level: F64?, readings: [F64], history: Int = 100) -> Profile {
   var profile = Profile.new(4, history, 8, level)
@@ -20,6 +22,10 @@ fn spans(profile: Profile) -> List<Text> {
     verdict = if incident.is_accepted { ", accepted" } else { "" }
     "{incident.start} to {incident.end}, {state}{verdict}"
   })
+}
+
+fn peaks(profile: Profile) -> List<Text> {
+  profile.incidents().map(incident => briefly(incident.peak))
 }
 
 // A sawtooth with the same fault at 21 and at 41.
@@ -80,4 +86,103 @@ test "an incident keeps its start and its peak until its end leaves the history"
   expect spans(early) == ["18 to 24, closed"]
   expect fed(1.9, blips(54, [21]), history: 30).incidents() == early.incidents()
   expect fed(1.9, blips(55, [21]), history: 30).incidents().is_empty()
+}
+
+test "the same fault is reported the second time too" {
+  profile = fed(1.0, two_faults())
+  expect spans(profile) == ["18 to 23, closed", "38 to 43, closed"]
+  expect peaks(profile) == ["18 is 2.0336 from 11", "38 is 2.0336 from 31"]
+
+  // The stretch at 17 wasn't alarming, but it shares readings with the incident.
+  expect match_at(profile, 22).precedent == 12
+}
+
+test "if every shaped candidate is set aside, a shaped stretch takes the latest flat one left" {
+  profile = fed(1.9, blips(40, [21, 27]))
+  expect spans(profile) == ["18 to 30, closed"]
+  expect profile.incidents()[0].peak
+    == Match { start: 27, precedent: 14, score: 2.0, is_flat: false, incident: 18 }
+  start = each(22, 23)
+  expect match_at(profile, start) == Match { start, precedent: 14, score: 0.0, is_flat: true }
+  expect profile.most_repeated(9).is_empty()
+}
+
+test "incidents that meet without overlapping stay apart" {
+  var profile = fed(1.9, blips(32, [21, 28]))
+  expect spans(profile) == ["18 to 24, closed", "25 to 31, open"]
+  expect profile.add(0.0)?.precedent == 14
+}
+
+// A sawtooth that stops for good at 20.
+fn stoppage() -> List<F64> {
+  List.filled_by(50, i => F64(if i < 20 { i % 4 } else { 5 }))
+}
+
+test "a change that fills the history becomes normal" {
+  var profile = fed(1.0, stoppage()[..31], history: 16)
+  expect spans(profile) == ["19 to 30, open"]
+  peak = Match { start: 27, precedent: 15, score: 2.0, is_flat: true, incident: 19 }
+  expect profile.incidents()[0].peak == peak
+
+  expect profile.add(5.0) == Match { start: 28, precedent: 24, score: 0.0, is_flat: true }
+  expect spans(profile) == ["19 to 30, open, accepted"]
+
+  _ = profile.add_all(stoppage()[32..46])
+  expect spans(profile) == ["19 to 30, closed, accepted"] and profile.incidents()[0].peak == peak
+  _ = profile.add(5.0)
+  expect profile.incidents().is_empty()
+}
+
+type Length = Int where 2 <= it <= 6
+type Spare = Int where 0 <= it <= 50
+
+// From 0 to just under twice the square root of the length, with exactly half of that among them.
+fn level_at(step: u8, length: Int) -> F64 { F64(step % 16) / 8.0 * F64(length).sqrt() }
+
+test "incidents agree with the model on hard streams" (
+  signal: Signal,
+  seed: Int,
+  length: Length,
+  spare: Spare,
+  step: u8,
+) {
+  check_scores(
+    signals.generate(signal, 150, seed),
+    length,
+    2 * length + spare,
+    level: level_at(step, length),
+  )
+}
+
+// A sawtooth, or an idle stream if the period is 1, with a bad reading after each wait.
+fn faulty(period: Int, faults: [(u8, i8)]) -> List<F64> {
+  var readings = List<F64>()
+  for (wait, height) in faults {
+    for _ in 0..wait % 30 { readings.push(F64(readings.size % period)) }
+    readings.push(F64(height % 4))
+  }
+
+  readings
+}
+
+test "incidents agree with the model when faults come at any spacing" (
+  faults: [(u8, i8); 12],
+  period: u8,
+  length: Length,
+  spare: Spare,
+  step: u8,
+) {
+  check_scores(
+    faulty(1 + period % 4, faults),
+    length,
+    2 * length + spare,
+    level: level_at(step % 9, length),
+  )
+}
+
+test "incidents agree with the model over several blocks of candidates" {
+  set_time_limit(120s)
+  var readings = signals.generate(each(Signal.exact_cycle, :almost_exact_cycle, :near_ties), 900, 1)
+  for position in 200..900 by 91 { readings[position] = 40.0 }
+  check_scores(readings, 8, 600, level: 1.0)
 }

@@ -1,7 +1,7 @@
 // A slow, plain matrix profile, written from the spec's words. It shares no code with the package.
 
 import math
-import oddest { Profile }
+import oddest { Incident, Match, Profile }
 
 fn is_flat(stretch: [F64]) -> Bool { stretch.min() == stretch.max() }
 
@@ -25,13 +25,56 @@ fn euclidean(a: [F64], b: [F64]) -> F64 {
   total.sqrt()
 }
 
+// Every incident that there has ever been, and how many readings have been added.
+type Record { length: Int, history: Int, count: Int = 0, incidents: List<Incident> = [] }
+
+fn Record.overlaps(self, start: Int, incident: Incident) -> Bool {
+  max(start, incident.start) <= min(start + @length - 1, incident.end)
+}
+
+fn Record.sets_aside(self, start: Int) -> Bool {
+  @incidents.any(incident => not incident.is_accepted and @overlaps(start, incident))
+}
+
+fn Record.listed(self) -> List<Incident> {
+  @incidents
+    .filter(incident => incident.end >= @count - @history)
+    .map(incident => Incident { ..incident, is_open: @overlaps(@count - @length + 1, incident) })
+}
+
+fn Record.accept(edit self, start: Int) {
+  for edit incident in @incidents {
+    if incident.start == start { incident.is_accepted = true }
+  }
+}
+
+// Adds an alarming match, and returns its incident's start.
+fn Record.raise(edit self, found: Match) -> Int {
+  end = found.start + @length - 1
+  if not (@incidents.last() is some(last) and @overlaps(found.start, last)) {
+    @incidents.push(Incident {
+      start: found.start,
+      end,
+      peak: found,
+      is_open: true,
+      is_accepted: false,
+    })
+  }
+
+  edit latest = @incidents[@incidents.size - 1]
+  latest.end = end
+  if not (found.score < latest.peak.score) { latest.peak = found }
+  latest.start
+}
+
 // Feeds the readings to a profile, and compares each answer with a search of every earlier stretch.
 // To save time on a long stream, the answers before position `from` can be left out.
-pub fn check_scores(readings: [F64], length: Int, history: Int, from: Int = 0) {
+pub fn check_scores(readings: [F64], length: Int, history: Int, from: Int = 0, level: F64? = none) {
   rounding = 1e-13 * F64(length).sqrt()
   tie = 1e-9 * F64(length).sqrt()
 
-  var profile = Profile.new(length, history, length), shapes = Map<Int, List<F64>>()
+  var profile = Profile.new(length, history, length, level), shapes = Map<Int, List<F64>>()
+  var record = Record { length, history }
   for position, reading in readings {
     answer = profile.add(reading)
     start = position + 1 - length
@@ -46,12 +89,21 @@ pub fn check_scores(readings: [F64], length: Int, history: Int, from: Int = 0) {
     expect found.is_flat == is_flat(readings[start..start + length])
     expect oldest <= found.precedent <= start - length
 
+    record.count = position + 1
+    earlier = List.filled_by(start - length + 1 - oldest, i => oldest + i)
+    if earlier.all(other => record.sets_aside(other)) {
+      for incident in record.listed() { record.accept(incident.start) }
+    }
+
     // A shaped stretch can have a flat precedent only if no candidate is shaped.
-    are_flat = List.filled_by(start - length + 1 - oldest, i => is_flat(shapes[oldest + i]))
-    needs_shape = not found.is_flat and are_flat.has(false)
-    distances = List.filled_by(are_flat.size, i => {
-      if needs_shape and are_flat[i] { return F64.infinity() }
-      euclidean(shapes[start], shapes[oldest + i])
+    needs_shape = not found.is_flat
+      and earlier.any(other => not record.sets_aside(other) and not is_flat(shapes[other]))
+    distances = earlier.map(other => {
+      if record.sets_aside(other) or (needs_shape and is_flat(shapes[other])) {
+        return F64.infinity()
+      }
+
+      euclidean(shapes[start], shapes[other])
     })
 
     closest = distances.min() else panic("there's a candidate")
@@ -60,5 +112,10 @@ pub fn check_scores(readings: [F64], length: Int, history: Int, from: Int = 0) {
 
     // A tie goes to the latest.
     expect distances[found.precedent - oldest + 1..].all(later => later > closest + tie - rounding)
+
+    is_alarming = level is some(limit) and found.score > limit
+    incident = if is_alarming { some(record.raise(found)) } else { none }
+    expect found.incident == incident
+    expect profile.incidents() == record.listed()
   }
 }

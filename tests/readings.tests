@@ -40,3 +40,21 @@ test "failures say what's wrong" {
   expect "{NotFinite { position: 4 }}" == "the reading at position 4 isn't finite"
   expect "{oddest.BadSetting.history_too_short}" == "history must be at least twice the length"
 }
+
+test "batches raise and accept the same incidents as single readings" (
+  signal: Signal,
+  seed: Int,
+  cut: u8,
+) {
+  readings = signals.generate(signal, 255, seed)
+  var single = Profile.new(4, 40, alarm_level: 1.0), batched = Profile.new(4, 40, alarm_level: 1.0)
+  for batch in [readings[..cut], readings[cut..]] {
+    var expected = List<Match>()
+    for reading in batch {
+      if single.add(reading) is some(found) { expected.push(found) }
+    }
+
+    expect batched.add_all(batch) == expected
+    expect batched.incidents() == single.incidents()
+  }
+}
