@@ -72,6 +72,13 @@ NotFinite is Shown {
   fn text(self) -> Text { "the reading at position {@position} isn't finite" }
 }
 
+// No listed incident starts at this position.
+pub data NoSuchIncident { start: Int }
+
+NoSuchIncident is Shown {
+  fn text(self) -> Text { "no listed incident starts at position {@start}" }
+}
+
 pub type Profile {
   pub readonly length: Int,
   pub readonly history: Int,
@@ -414,6 +421,11 @@ export fn Profile.incidents(self) -> List<Incident> {
 
   @raised.listed
 }
+
+// Says that the listed incident with this start is no fault. From the next reading on it sets
+// nothing aside, so its shapes can be precedents. It stays listed, and accepting it again is
+// harmless.
+export fn Profile.accept(edit self, start: Int) fails NoSuchIncident { @raised.accept(start) }
 
 // Up to `count` of the matches, highest score first. Each is the oddest that overlaps none before
 // it in the list. If nothing odd has happened, they're just the least ordinary, so look at the

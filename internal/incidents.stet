@@ -1,6 +1,6 @@
 // Groups alarming stretches into incidents, and keeps track of the candidates that they set aside.
 
-import ../oddest { Incident, Match }
+import ../oddest { Incident, Match, NoSuchIncident }
 
 pub type Incidents {
   pub readonly length: Int,
@@ -20,6 +20,27 @@ pub fn Incidents.new(length: Int, history: Int, warm_up: Int, level: F64?) -> In
   require 2 <= length <= history / 2, length <= warm_up
 
   Incidents { length, history, level, next: warm_up }
+}
+
+pub fn Incidents.accept(edit self, start: Int) fails NoSuchIncident {
+  index = @listed.find_where(incident => incident.start == start) else fail NoSuchIncident { start }
+  if @listed[index].is_accepted { return }
+
+  @listed[index].is_accepted = true
+  @aside = set_aside_by(@listed, @length, max(0, @next - (@history - @length)), @aside.size)
+}
+
+// Which of `count` stretches, from position `first` on, touch an unaccepted incident.
+fn set_aside_by(incidents: [Incident], length: Int, first: Int, count: Size) -> List<Bool> {
+  var aside = List.filled(count, false)
+  for incident in incidents {
+    if incident.is_accepted { continue }
+    for index in max(0, incident.start - length + 1 - first)..min(count, incident.end + 1 - first) {
+      aside[index] = true
+    }
+  }
+
+  aside
 }
 
 // Accepts every incident, if the next stretch would otherwise have no candidate.

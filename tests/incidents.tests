@@ -1,4 +1,4 @@
-import oddest { Match, Profile }
+import oddest { Match, NoSuchIncident, Profile }
 import ./model { check_scores }
 import ./signals { Signal }
 
@@ -131,6 +131,54 @@ test "a change that fills the history becomes normal" {
   expect spans(profile) == ["19 to 30, closed, accepted"] and profile.incidents()[0].peak == peak
   _ = profile.add(5.0)
   expect profile.incidents().is_empty()
+  expect profile.accept(19) fails NoSuchIncident { start: 19 }
+}
+
+test "an accepted fault is normal the next time" {
+  var profile = fed(1.0, two_faults()[..30])
+  first = match_at(profile, 18)
+  start = each(19, -1, Int.min_value(), Int.max_value())
+  expect profile.accept(start) fails NoSuchIncident { .. }
+  expect spans(profile) == ["18 to 23, closed"]
+
+  profile.accept(18)
+  profile.accept(18)
+  _ = profile.add_all(two_faults()[30..])
+  expect briefly(match_at(profile, 38)) == "38 is 0.0000 from 18"
+  expect spans(profile) == ["18 to 23, closed, accepted"] and match_at(profile, 18) == first
+}
+
+fn precedent_after_accepting(starts: [Int]) -> Int? {
+  var profile = fed(1.9, blips(32, [21, 28]))
+  for start in starts { profile.accept(start) }
+  profile.add(0.0)?.precedent
+}
+
+test "a stretch that touches two incidents stays aside until both are accepted" {
+  expect precedent_after_accepting([25]) == 14
+  expect precedent_after_accepting([18]) == 17
+  expect precedent_after_accepting([18, 25]) == 24
+}
+
+test "alarming stretches still join an open incident that's accepted" {
+  reversal = List.filled_by(44, i => F64(if i < 20 { i % 4 } else { 3 - i % 4 }))
+  expect spans(fed(1.0, reversal)) == ["19 to 43, open"]
+
+  var profile = fed(1.0, reversal[..25])
+  profile.accept(19)
+  _ = profile.add_all(reversal[25..])
+  expect briefly(match_at(profile, 22)) == "22 is 1.6144 from 17"
+  expect match_at(profile, 22).incident == 19
+  expect briefly(match_at(profile, 24)) == "24 is 0.0000 from 20"
+  expect spans(profile) == ["19 to 25, closed, accepted"]
+}
+
+test "the lists still draw on stretches that are set aside" {
+  expect fed(1.0, two_faults()).oddest(2).map(found => found.start) == [38, 18]
+
+  profile = fed(1.0, two_faults()[..27])
+  expect spans(profile) == ["18 to 23, closed"]
+  expect profile.most_repeated(1).map(briefly) == ["23 is 0.0000 from 13"]
 }
 
 type Length = Int where 2 <= it <= 6
@@ -177,6 +225,22 @@ test "incidents agree with the model when faults come at any spacing" (
     length,
     2 * length + spare,
     level: level_at(step % 9, length),
+  )
+}
+
+test "incidents agree with the model when some are accepted along the way" (
+  faults: [(u8, i8); 16],
+  accepts: [(u8, u8); 12],
+  period: u8,
+  length: Length,
+  spare: Spare,
+) {
+  check_scores(
+    faulty(1 + period % 4, faults),
+    length,
+    2 * length + spare,
+    level: 0.5,
+    accepts: accepts,
   )
 }
 

@@ -68,8 +68,16 @@ fn Record.raise(edit self, found: Match) -> Int {
 }
 
 // Feeds the readings to a profile, and compares each answer with a search of every earlier stretch.
-// To save time on a long stream, the answers before position `from` can be left out.
-pub fn check_scores(readings: [F64], length: Int, history: Int, from: Int = 0, level: F64? = none) {
+// To save time on a long stream, the answers before position `from` can be left out. Each item of
+// `accepts` is a position, and which of the incidents listed after that reading to accept.
+pub fn check_scores(
+  readings: [F64],
+  length: Int,
+  history: Int,
+  from: Int = 0,
+  level: F64? = none,
+  accepts: [(u8, u8)] = [],
+) {
   rounding = 1e-13 * F64(length).sqrt()
   tie = 1e-9 * F64(length).sqrt()
 
@@ -116,6 +124,15 @@ pub fn check_scores(readings: [F64], length: Int, history: Int, from: Int = 0, l
     is_alarming = level is some(limit) and found.score > limit
     incident = if is_alarming { some(record.raise(found)) } else { none }
     expect found.incident == incident
-    expect profile.incidents() == record.listed()
+    listed = record.listed()
+    expect profile.incidents() == listed
+
+    for (when, choice) in accepts {
+      if when != position or listed.is_empty() { continue }
+      chosen = listed[listed.size - 1 - choice % listed.size]
+      profile.accept(chosen.start)
+      record.accept(chosen.start)
+      expect profile.incidents() == record.listed()
+    }
   }
 }

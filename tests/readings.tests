@@ -38,6 +38,7 @@ test "a stretch can be read back while all of it is in the history" {
 
 test "failures say what's wrong" {
   expect "{NotFinite { position: 4 }}" == "the reading at position 4 isn't finite"
+  expect "{oddest.NoSuchIncident { start: 4 }}" == "no listed incident starts at position 4"
   expect "{oddest.BadSetting.history_too_short}" == "history must be at least twice the length"
 }
 
