@@ -184,8 +184,9 @@ pub fn Products.sharpen(edit self, stretches: Stretches, tie: F64) {
   if @aside.is_empty() and @peaks.count(peak => peak >= bar) < 2 { return }
 
   // Both costs are for each reading. An error grows by about 2 a slide, and the passes here cost
-  // about as much for each candidate as comparing 4 readings does.
-  comparing = F64(@count_contenders(bar)) * F64(@length)
+  // about as much for each candidate as comparing 4 readings does. Starting a comparison costs
+  // about 32.
+  comparing = F64(@count_contenders(bar)) * (32.0 + F64(@length))
   refreshing = F64(@likeness.size) * (4.0 + 2.0 * F64(@length) / (bound - fresh_error(@length)))
   if comparing <= refreshing { return }
 

@@ -239,7 +239,7 @@ fn Search.contender_before(self, end: Int, reach: F64) -> Int? {
 
     decreases before
 
-    if @is_eligible(index) { return index }
+    if @stretches.is_same_kind(index) { return index }
     before = index
   }
 

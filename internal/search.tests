@@ -95,3 +95,15 @@ test "if all of its own kind are set aside, a stretch takes the latest that rema
 
   expect search.nearest() == Candidate { index: 13, distance: 1.0 }
 }
+
+test "a crowd of ties isn't compared one by one, even if stretches are short" {
+  var search = Search.new(4, 2000)
+  for position in 0..900 {
+    bump = if position >= 800 and position % 4 == 0 { 0.01 } else { 0.0 }
+    search.push_setting_aside(F64(position % 2) + bump, 797)
+    if position < 800 { continue }
+
+    best = search.nearest()
+    expect search.contender_before(best.index, best.distance - tie) is none
+  }
+}
