@@ -226,6 +226,9 @@ pub fn Products.contender_before(self, end: Int, bar: F64) -> Int? {
   claim if result is some(index) { @reaches(index, bar) }
   claim every index in (result else -1) + 1..end { not @reaches(index, bar) }
 
+  // In the worst case, every candidate is a contender.
+  if end > 0 and @likeness[end - 1] >= bar and not @is_set_aside(end - 1) { return end - 1 }
+
   for block in reverse 0..end.ceil_div(block_size) {
     if @peaks[block] < bar { continue }
     for index in reverse block * block_size..min((block + 1) * block_size, end) {
