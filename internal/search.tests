@@ -107,3 +107,12 @@ test "a crowd of ties isn't compared one by one, even if stretches are short" {
     expect search.contender_before(best.index, best.distance - tie) is none
   }
 }
+
+test "copies of a losing candidate are skipped, back to the first stretch that differs" {
+  var search = Search.new(20, 1000), readings = signals.bumped_hum(500, 1e-5)
+  readings[100] += 1e-7
+  for reading in readings[..410] { search.push_setting_aside(reading, 381) }
+
+  best = search.nearest()
+  expect search.skip_copies(370, best.distance + tie) == 102
+}

@@ -250,3 +250,10 @@ test "incidents agree with the model over several blocks of candidates" {
   for position in 200..900 by 91 { readings[position] = 40.0 }
   check_scores(readings, 8, 600, level: 1.0)
 }
+
+test "scores agree with the model when a few stretches stand out from a crowd of copies" {
+  var readings =
+    List.filled_by(300, i => F64(i % 2) + if i >= 200 and i % 7 == 0 { 1e-5 } else { 0.0 })
+  readings[each(60, 61, 170)] += each(0.0, 5e-9, 2e-8, 1e-7)
+  check_scores(readings, 12, 280, level: 1e-6)
+}
