@@ -1,5 +1,5 @@
 // Times a profile on several kinds of stream. Its arguments are the length, the history and the
-// number of readings.
+// number of readings. Only the streams with incidents have an alarm level.
 
 import oddest { Profile }
 import random
@@ -13,8 +13,10 @@ type Stream =
   | blips_and_dips
   | ramp
   | jittery_ramp
+  | many_incidents
+  | long_incident
 
-fn generate(stream: Stream, size: Size) -> List<F64> {
+fn generate(stream: Stream, size: Size, length: Int, history: Int) -> List<F64> {
   var rng = random.new(1), readings = List<F64>()
   for i in 0..size {
     noise = rng.normal()
@@ -34,6 +36,9 @@ fn generate(stream: Stream, size: Size) -> List<F64> {
       :ramp => 0.1 * F64(i)
       // This is the worst case. Every stretch is nearly the same shape, and none is exactly.
       :jittery_ramp => F64(i) + 1e-5 * noise
+      :many_incidents => F64(i % 2)
+        + if i % length == 0 and i / length % 6 == 5 { 3.0 } else { 0.0 }
+      :long_incident => F64(i % (2 + i / history % 2))
     })
   }
 
@@ -52,8 +57,9 @@ fn main() -> u8 {
   if size == 0 or Size.of(size) is none { return usage() }
 
   for stream in Stream.all {
-    readings = generate(stream, size)
-    var profile = Profile.new(length, history), total = 0.0
+    level = if stream is :many_incidents | :long_incident { some(0.5) } else { none }
+    var profile = Profile.new(length, history, alarm_level: level), total = 0.0
+    readings = generate(stream, size, length, history)
     start = Clock.monotonic()
     for reading in readings {
       if profile.add(reading) is some(found) { total += found.score }
@@ -61,7 +67,7 @@ fn main() -> u8 {
 
     micros = (Clock.monotonic() - start).float_seconds() * 1e6 / F64(size)
     Console.print(
-      "{stream.name.pad_end(13)}{micros.to_fixed(2).pad_start(9)} us a reading, scores total {total.to_fixed(3)}"
+      "{stream.name.pad_end(14)}{micros.to_fixed(2).pad_start(9)} us a reading, scores total {total.to_fixed(3)}"
     )
   }
 

@@ -7,7 +7,7 @@ import unittest
 from decimal import Decimal, localcontext
 from fractions import Fraction
 
-from stet_oddest import BadSetting, NotFinite, Profile
+from stet_oddest import BadSetting, Match, NoSuchIncident, NotFinite, Profile
 
 
 def centered(stretch):
@@ -81,12 +81,36 @@ class Scores(unittest.TestCase):
                 self.check([reading(rng, i) for i in range(60_000)], 10_000, 20_030, samples=1)
 
 
+class Incidents(unittest.TestCase):
+    READINGS = [9 if i in (21, 41) else i % 5 for i in range(60)]
+
+    def test_a_fault_is_reported_every_time(self):
+        with Profile(4, 100, 8, alarm_level=1) as profile:
+            alerts = [m for m in profile.add_all(self.READINGS) if m.incident == m.start]
+            self.assertEqual([(m.start, m.precedent) for m in alerts], [(18, 11), (38, 31)])
+            self.assertEqual(
+                [(i.start, i.end, i.peak, i.is_open, i.is_accepted) for i in profile.incidents()],
+                [(18, 23, alerts[0], False, False), (38, 43, alerts[1], False, False)],
+            )
+
+    def test_an_accepted_fault_is_normal(self):
+        with Profile(4, 100, 8, 1) as profile:
+            profile.add_all(self.READINGS[:30])
+            with self.assertRaises(NoSuchIncident):
+                profile.accept(19)
+            profile.accept(18)
+            repeat = Match(start=38, precedent=18, score=0.0, is_flat=False)
+            self.assertIn(repeat, profile.add_all(self.READINGS[30:]))
+            self.assertEqual([(i.start, i.is_accepted) for i in profile.incidents()], [(18, True)])
+
+
 class Speed(unittest.TestCase):
-    def seconds(self, reading, length, history):
+    def seconds(self, reading, length, history, level=None):
         readings = [reading(i) for i in range(history + 2 * length)]
-        with Profile(length, history, length) as profile:
+        with Profile(length, history, length, level) as profile:
             start = time.process_time()
             profile.add_all(readings)
+            self.assertEqual(bool(profile.incidents()), level is not None)
             return time.process_time() - start
 
     def test_idle_streams_and_far_shapes_cost_about_as_much_as_noise(self):
@@ -103,11 +127,30 @@ class Speed(unittest.TestCase):
             with self.subTest(name):
                 self.assertLess(self.seconds(reading, length, history), 8 * usual)
 
+    def test_incidents_do_not_bring_on_the_worst_case(self):
+        """That takes over 100 times as long as noise does."""
+        length, history = 2_000, 40_000
+        rng = random.Random(3)
+        streams = {
+            "many blips in a hum": lambda i: i % 2 + 3 * (i % 7_000 == 6_999),
+            "many blips while idle": lambda i: int(i % 7_000 == 6_999),
+            "a new cycle": lambda i: i % (2 if i < 20_000 else 3),
+            "a very slight change": lambda i: i % 2 + (i >= 20_000) * 1e-5 * (i % 3),
+            "a stop": lambda i: i % 2 if i < 20_000 else 0,
+            "a start": lambda i: 0 if i < 20_000 else rng.gauss(0, 1),
+        }
+        usual = self.seconds(lambda i: rng.gauss(0, 1), length, history)
+        for name, reading in streams.items():
+            with self.subTest(name):
+                self.assertLess(self.seconds(reading, length, history, level=1e-6), 20 * usual)
+
 
 class Failures(unittest.TestCase):
     def test_a_bad_setting(self):
         with self.assertRaisesRegex(BadSetting, "twice the length"):
             Profile(10, 19)
+        with self.assertRaisesRegex(BadSetting, "alarm_level"):
+            Profile(4, 100, alarm_level=math.nan)
 
     def test_a_bad_reading_leaves_the_profile_usable(self):
         with Profile(2, 4) as profile:
