@@ -91,6 +91,8 @@ pub type Profile {
   raised: Incidents,
   // Every reading that has been accepted. It's only for claims, and takes no memory.
   pub readonly stream: ProofOnly<List<F64>> = proof_only([]),
+  // The incidents that were listed just after each reading. It's only for claims too.
+  pub readonly past_incidents: ProofOnly<List<List<Incident>>> = proof_only([]),
   // Whether the products' error estimate has held after every reading. It's only for claims too.
   // That it's always true is tested, and not proved.
   pub readonly estimate_has_held: ProofOnly<Bool> = proof_only(true),
@@ -104,15 +106,21 @@ pub type Profile {
   claim @raised.length == @length and @raised.history == @history
   claim identical(@raised.level, @alarm_level)
   claim @raised.next == max(@warm_up, @count - @length + 1)
+  claim @raised.next > @warm_up or @raised.listed.is_empty()
+  claim @past_incidents.size == @count
 
   // There's a match for each stretch in the history that started after the warm-up, and no other.
   claim @scored.items().size == max(0, @count - @length + 1 - @first_scored())
   claim every index, found in @scored.items() { found.start == @first_scored() + index }
   claim every found in @scored.items() { has_fair_precedent(found, @length, @history) }
   claim every found in @scored.items() { is_true_to(found, @stream, @length) }
-  claim every found in @scored.items() { keeps_to_its_kind(found, @stream, @length, @history) }
+  claim every found in @scored.items() {
+    keeps_to_its_kind(found, @stream, @incidents_at(found), @length, @history)
+  }
   claim if @estimate_has_held {
-    every found in @scored.items() { is_closest(found, @stream, @length, @history) }
+    every found in @scored.items() {
+      is_closest(found, @stream, @incidents_at(found), @length, @history)
+    }
   }
 
   // Only products that really were unsound can excuse a match from being the closest.
@@ -128,6 +136,20 @@ pub type Profile {
   }
 
 spec fn Profile.first_scored(self) -> Int { max(@warm_up, @count - @history) }
+
+// The incidents that were listed when a match was returned.
+pub spec fn Profile.incidents_at(self, found: Match) -> [Incident] {
+  @past_incidents.get(found.start + @length - 1) else []
+}
+
+// The stretch at this position shares a reading with an unaccepted incident.
+pub spec fn is_set_aside(start: Int, listed: [Incident], length: Int) -> Bool {
+  opaque
+
+  any incident in listed {
+    not incident.is_accepted and incident.start < start + length and start <= incident.end
+  }
+}
 
 // The precedent ends before the stretch starts, and was in the history when the stretch ended.
 pub spec fn has_fair_precedent(found: Match, length: Int, history: Int) -> Bool {
@@ -147,9 +169,16 @@ pub spec fn is_true_to(found: Match, stream: [F64], length: Int) -> Bool {
     and found.is_flat == are_all_equal(stretch)
 }
 
-// A stretch's kind is flat or shaped. The precedent is of the stretch's own kind, unless no fair
-// precedent would be, and then it's the latest.
-pub spec fn keeps_to_its_kind(found: Match, stream: [F64], length: Int, history: Int) -> Bool {
+// A stretch's kind is flat or shaped. A candidate is a fair precedent that isn't set aside. The
+// precedent is a candidate of the stretch's own kind, or the latest one if there's none of that
+// kind.
+pub spec fn keeps_to_its_kind(
+  found: Match,
+  stream: [F64],
+  listed: [Incident],
+  length: Int,
+  history: Int,
+) -> Bool {
   opaque
 
   first = max(0, found.start + length - history)
@@ -158,14 +187,22 @@ pub spec fn keeps_to_its_kind(found: Match, stream: [F64], length: Int, history:
     return false
   }
 
-  are_same_kind(stream, length, found.start, found.precedent)
-    or (found.precedent == last
-      and every other in first..=last { not are_same_kind(stream, length, found.start, other) })
+  if is_set_aside(found.precedent, listed, length) { return false }
+
+  competes(stream, listed, length, found.start, found.precedent)
+    or ((every later in found.precedent + 1..=last { is_set_aside(later, listed, length) })
+      and every other in first..=last { not competes(stream, listed, length, found.start, other) })
 }
 
-// Of the stretches of its own kind that would be fair precedents, none is closer by more than a
-// tie, and the later ones aren't tied with the closest.
-pub spec fn is_closest(found: Match, stream: [F64], length: Int, history: Int) -> Bool {
+// Of the candidates of its own kind, none is closer by more than a tie, and the later ones aren't
+// tied with the closest.
+pub spec fn is_closest(
+  found: Match,
+  stream: [F64],
+  listed: [Incident],
+  length: Int,
+  history: Int,
+) -> Bool {
   opaque
 
   first = max(0, found.start + length - history)
@@ -177,15 +214,15 @@ pub spec fn is_closest(found: Match, stream: [F64], length: Int, history: Int) -
   }
 
   (every other in first..=last {
-    if are_same_kind(stream, length, found.start, other) {
+    if competes(stream, listed, length, found.start, other) {
       apart(stream, length, found.start, found.precedent)
         <= apart(stream, length, found.start, other) + 1e-9
     }
   })
     and any closest in first..=last {
       every later in found.precedent + 1..=last {
-        if are_same_kind(stream, length, found.start, later) {
-          are_same_kind(stream, length, found.start, closest)
+        if competes(stream, listed, length, found.start, later) {
+          competes(stream, listed, length, found.start, closest)
             and apart(stream, length, found.start, closest) + 1e-9
               < apart(stream, length, found.start, later)
         }
@@ -193,13 +230,14 @@ pub spec fn is_closest(found: Match, stream: [F64], length: Int, history: Int) -
     }
 }
 
-// The stretches at two positions are both flat, or both shaped.
-spec fn are_same_kind(stream: [F64], length: Int, a: Int, b: Int) -> Bool {
+// The stretches at two positions are both flat, or both shaped, and the earlier isn't set aside.
+spec fn competes(stream: [F64], listed: [Incident], length: Int, a: Int, b: Int) -> Bool {
   opaque
 
   require 0 < length, 0 <= b <= a <= stream.size - length
 
   are_all_equal(stream[a..a + length]) == are_all_equal(stream[b..b + length])
+    and not is_set_aside(b, listed, length)
 }
 
 // The distance between the shapes at two positions, on a scale from 0 to 2.
@@ -283,6 +321,10 @@ export fn Profile.add(edit self, reading: F64) -> Match? fails NotFinite {
   claim if fails { identical(self, old self) } else { @count == old @count + 1 }
   claim has_same_settings(self, old self)
   claim if succeeds { identical(@stream, old @stream + [reading]) }
+  claim if succeeds {
+    identical(@past_incidents, old @past_incidents + [@raised.listed])
+  }
+
   claim if succeeds { (result is none) == (@count - @length < @warm_up) }
   claim if succeeds and result is some(found) {
     found.start == @count - @length and has_fair_precedent(found, @length, @history)
@@ -290,11 +332,11 @@ export fn Profile.add(edit self, reading: F64) -> Match? fails NotFinite {
 
   claim if succeeds and result is some(found) { is_true_to(found, @stream, @length) }
   claim if succeeds and result is some(found) {
-    keeps_to_its_kind(found, @stream, @length, @history)
+    keeps_to_its_kind(found, @stream, @incidents_at(found), @length, @history)
   }
 
   claim if succeeds and result is some(found) and @estimate_has_held {
-    is_closest(found, @stream, @length, @history)
+    is_closest(found, @stream, @incidents_at(found), @length, @history)
   }
 
   claim @estimate_has_held == (old @estimate_has_held and (fails or @search.is_sound()))
@@ -305,10 +347,12 @@ export fn Profile.add(edit self, reading: F64) -> Match? fails NotFinite {
   if not reading.is_finite() { fail NotFinite { position: @count } }
 
   prove every found in @scored.items() {
-    keeps_to_its_kind(found, @stream + [reading], @length, @history)
-      and if @estimate_has_held { is_closest(found, @stream + [reading], @length, @history) }
+    keeps_to_its_kind(found, @stream + [reading], @incidents_at(found), @length, @history)
+      and if @estimate_has_held {
+        is_closest(found, @stream + [reading], @incidents_at(found), @length, @history)
+      }
   } by {
-    later_readings_change_nothing(found, @stream, reading, @length, @history)
+    later_readings_change_nothing(found, @stream, reading, @incidents_at(found), @length, @history)
   }
 
   @raised.leave_a_candidate()
@@ -318,7 +362,10 @@ export fn Profile.add(edit self, reading: F64) -> Match? fails NotFinite {
   @stream = proof_only(@stream + [reading])
   @count += 1
   start = @count - @length
-  if start < @warm_up { return none }
+  if start < @warm_up {
+    @past_incidents = proof_only(@past_incidents + [@raised.listed])
+    return none
+  }
 
   nearest = @search.nearest()
   found = @raised.record(Match {
@@ -328,7 +375,8 @@ export fn Profile.add(edit self, reading: F64) -> Match? fails NotFinite {
     is_flat: @search.is_newest_flat(),
   })
 
-  proof nearest_is_closest(@search, nearest, found, @stream)
+  proof nearest_is_closest(@search, nearest, found, @stream, @raised.listed)
+  @past_incidents = proof_only(@past_incidents + [@raised.listed])
   @scored.push(found)
   found
 }
@@ -363,11 +411,15 @@ export fn Profile.add_all(edit self, readings: [F64]) -> List<Match> fails NotFi
   }
 
   claim if succeeds {
-    every found in result { keeps_to_its_kind(found, @stream, @length, @history) }
+    every found in result {
+      keeps_to_its_kind(found, @stream, @incidents_at(found), @length, @history)
+    }
   }
 
   claim if succeeds and @estimate_has_held {
-    every found in result { is_closest(found, @stream, @length, @history) }
+    every found in result {
+      is_closest(found, @stream, @incidents_at(found), @length, @history)
+    }
   }
 
   claim if succeeds { @has_kept(result, old self) }
@@ -382,10 +434,19 @@ export fn Profile.add_all(edit self, readings: [F64]) -> List<Match> fails NotFi
     invariant matches.size == max(0, @count - @length + 1 - first_start)
 
     prove every found in matches {
-      keeps_to_its_kind(found, @stream + [reading], @length, @history)
-        and if @estimate_has_held { is_closest(found, @stream + [reading], @length, @history) }
+      keeps_to_its_kind(found, @stream + [reading], @incidents_at(found), @length, @history)
+        and if @estimate_has_held {
+          is_closest(found, @stream + [reading], @incidents_at(found), @length, @history)
+        }
     } by {
-      later_readings_change_nothing(found, @stream, reading, @length, @history)
+      later_readings_change_nothing(
+        found,
+        @stream,
+        reading,
+        @incidents_at(found),
+        @length,
+        @history,
+      )
     }
 
     if @add(reading) is some(found) { matches.push(found) }

@@ -1,6 +1,6 @@
 // Groups alarming stretches into incidents, and keeps track of the candidates that they set aside.
 
-import ../oddest { Incident, Match, NoSuchIncident }
+import ../oddest { Incident, Match, NoSuchIncident, is_set_aside }
 
 pub type Incidents {
   pub readonly length: Int,
@@ -14,15 +14,45 @@ pub type Incidents {
   // is listed, so that a healthy stream doesn't pay for it.
   pub readonly aside: List<Bool> = [],
 }
-  claim 2 <= @length <= @history / 2 and @length <= @next
+  claim 2 <= @length <= @history / 2 and @length <= @next <= Int.max_value() - @length + 1
+  claim every incident in @listed {
+    0 <= incident.start <= incident.end - @length + 1 < @next
+      and incident.end >= @next + @length - 1 - @history
+      and incident.is_open == (@next <= incident.end)
+  }
+
+  claim every later in 0..@listed.size {
+    every earlier in 0..later { @listed[earlier].end < @listed[later].start }
+  }
+
+  claim @aside.size == if @listed.is_empty() { 0 } else { @next - @length + 1 - @oldest() }
+  claim every index, flag in @aside { flag == is_set_aside(@oldest() + index, @listed, @length) }
+
+// The first position that will be in the history when the next stretch is scored.
+pub spec fn Incidents.oldest(self) -> Int { max(0, @next + @length - @history) }
+
+pub spec fn Incidents.has_candidate(self) -> Bool {
+  any start in @oldest()..=@next - @length { not is_set_aside(start, @listed, @length) }
+}
 
 pub fn Incidents.new(length: Int, history: Int, warm_up: Int, level: F64?) -> Incidents {
-  require 2 <= length <= history / 2, length <= warm_up
+  require 2 <= length <= history / 2, length <= warm_up <= history - length
 
   Incidents { length, history, level, next: warm_up }
 }
 
 pub fn Incidents.accept(edit self, start: Int) fails NoSuchIncident {
+  claim succeeds == any incident in old @listed { incident.start == start }
+  claim if fails { identical(self, old self) }
+  claim identical(self, Incidents { ..old self, listed: @listed, aside: @aside })
+  claim @listed.size == old @listed.size
+  claim every index, before in old @listed {
+    identical(@listed[index], Incident {
+      ..before,
+      is_accepted: before.is_accepted or before.start == start,
+    })
+  }
+
   index = @listed.find_where(incident => incident.start == start) else fail NoSuchIncident { start }
   if @listed[index].is_accepted { return }
 
@@ -32,6 +62,12 @@ pub fn Incidents.accept(edit self, start: Int) fails NoSuchIncident {
 
 // Which of `count` stretches, from position `first` on, touch an unaccepted incident.
 fn set_aside_by(incidents: [Incident], length: Int, first: Int, count: Size) -> List<Bool> {
+  require length > 0, 0 <= first <= Int.max_value() - length
+
+  proved require every incident in incidents {
+    0 <= incident.start <= incident.end < Int.max_value()
+  }
+
   var aside = List.filled(count, false)
   for incident in incidents {
     if incident.is_accepted { continue }
@@ -45,6 +81,16 @@ fn set_aside_by(incidents: [Incident], length: Int, first: Int, count: Size) -> 
 
 // Accepts every incident, if the next stretch would otherwise have no candidate.
 pub fn Incidents.leave_a_candidate(edit self) {
+  claim identical(self, Incidents { ..old self, listed: @listed, aside: @aside })
+  claim @aside.is_empty() or @aside.has(false)
+  claim @listed.size == old @listed.size
+  claim every index, before in old @listed {
+    identical(@listed[index], Incident {
+      ..before,
+      is_accepted: before.is_accepted or not (old self).has_candidate(),
+    })
+  }
+
   if @aside.last() != true or @aside.has(false) { return }
   for edit incident in @listed { incident.is_accepted = true }
   @aside = List.filled(@aside.size, false)
@@ -53,6 +99,15 @@ pub fn Incidents.leave_a_candidate(edit self) {
 // Takes the next stretch's match, and returns it with its incident, if it's alarming.
 pub fn Incidents.record(edit self, take found: Match) -> Match {
   require found.start == @next, found.incident is none, @next <= Int.max_value() - @length
+
+  claim @length == old @length and @history == old @history and identical(@level, old @level)
+  claim @next == old @next + 1
+  claim identical(result, Match { ..old found, incident: result.incident })
+
+  // A match makes no difference to what's set aside before it.
+  claim every start in (old self).oldest()..=old @next - @length {
+    is_set_aside(start, @listed, @length) == is_set_aside(start, old @listed, @length)
+  }
 
   end = found.start + @length - 1
   if @level is some(level) and found.score > level {

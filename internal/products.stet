@@ -202,9 +202,11 @@ pub fn Products.sharpen(edit self, stretches: Stretches, tie: F64) {
   }
 }
 
-fn Products.count_contenders(self, bar: F64) -> Size {
-  var total: Size = 0
+fn Products.count_contenders(self, bar: F64) -> Int {
+  var total = 0
   for block, peak in @peaks {
+    invariant 0 <= total <= block * block_size
+
     if peak < bar { continue }
     from = block * block_size
     to = min(from + block_size, @likeness.size)

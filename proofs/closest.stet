@@ -6,15 +6,16 @@ proof fn later_readings_change_nothing(
   found: Match,
   stream: [F64],
   reading: F64,
+  listed: [Incident],
   length: Int,
   history: Int,
 ) {
-  claim if keeps_to_its_kind(found, stream, length, history) {
-    keeps_to_its_kind(found, stream + [reading], length, history)
+  claim if keeps_to_its_kind(found, stream, listed, length, history) {
+    keeps_to_its_kind(found, stream + [reading], listed, length, history)
   }
 
-  claim if is_closest(found, stream, length, history) {
-    is_closest(found, stream + [reading], length, history)
+  claim if is_closest(found, stream, listed, length, history) {
+    is_closest(found, stream + [reading], listed, length, history)
   }
 
   if 0 < length <= Size.max_items() and found.start + length <= stream.size {
@@ -26,34 +27,50 @@ proof fn later_readings_change_nothing(
     }
 
     prove every other in 0..=found.start {
-      are_same_kind(stream + [reading], length, found.start, other)
-        == are_same_kind(stream, length, found.start, other)
+      competes(stream + [reading], listed, length, found.start, other)
+        == competes(stream, listed, length, found.start, other)
     }
   }
 }
 
-proof fn nearest_is_closest(search: Search, nearest: Candidate, found: Match, stream: [F64]) {
+proof fn nearest_is_closest(
+  search: Search,
+  nearest: Candidate,
+  found: Match,
+  stream: [F64],
+  listed: [Incident],
+) {
   spec length = search.length()
   spec oldest = stream.size - search.readings().size
 
   require identical(search.readings(), latest(stream, search.history()))
-  require 0 <= nearest.index < search.candidates(), search.aside().is_empty()
+  require 0 <= nearest.index < search.candidates()
+  require every index in 0..search.candidates() {
+    search.is_set_aside(index) == is_set_aside(oldest + index, listed, length)
+  }
+
   require identical(nearest.distance, search.distance_to(nearest.index))
   require found.start == stream.size - length, found.precedent == oldest + nearest.index
 
   claim if search.keeps_to_its_kind(nearest) {
-    keeps_to_its_kind(found, stream, length, search.history())
+    keeps_to_its_kind(found, stream, listed, length, search.history())
   }
 
-  claim if search.is_nearest(nearest) { is_closest(found, stream, length, search.history()) }
+  claim if search.is_nearest(nearest) {
+    is_closest(found, stream, listed, length, search.history())
+  }
 
   prove every index in 0..search.candidates() {
     identical(search.distance_to(index), apart(stream, length, found.start, oldest + index))
-      and search.competes(index) == are_same_kind(stream, length, found.start, oldest + index)
+      and search.competes(index) == competes(stream, listed, length, found.start, oldest + index)
+  }
+
+  prove every other in oldest..=found.start - length {
+    search.is_set_aside(other - oldest) == is_set_aside(other, listed, length)
   }
 
   prove every other in oldest..=found.start - length {
     identical(search.distance_to(other - oldest), apart(stream, length, found.start, other))
-      and search.competes(other - oldest) == are_same_kind(stream, length, found.start, other)
+      and search.competes(other - oldest) == competes(stream, listed, length, found.start, other)
   }
 }
