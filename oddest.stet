@@ -123,6 +123,23 @@ pub type Profile {
     }
   }
 
+  // No precedent touches an unaccepted incident, even one that has grown since.
+  claim every found in @scored.items() {
+    not is_set_aside(found.precedent, @raised.listed, @length)
+  }
+
+  claim every found in @scored.items() {
+    if is_alarming(found, @alarm_level) {
+      any incident in @raised.listed { belongs_to(found, incident, @length) }
+    } else {
+      found.incident is none
+    }
+  }
+
+  claim every method {
+    are_carried_over((old self).raised.listed, @raised.listed, @count - @history)
+  }
+
   // Only products that really were unsound can excuse a match from being the closest.
   claim @estimate_has_held or (@witness is some(search) and not search.is_sound())
 
@@ -148,6 +165,48 @@ pub spec fn is_set_aside(start: Int, listed: [Incident], length: Int) -> Bool {
 
   any incident in listed {
     not incident.is_accepted and incident.start < start + length and start <= incident.end
+  }
+}
+
+pub spec fn is_alarming(found: Match, level: F64?) -> Bool {
+  level is some(limit) and found.score > limit
+}
+
+// The match names the incident, and its stretch lies within it.
+pub spec fn belongs_to(found: Match, incident: Incident, length: Int) -> Bool {
+  found.incident == incident.start and incident.start <= found.start <= incident.end - length + 1
+}
+
+// The incident starts with an alarming stretch and ends with one, and every one that overlaps it
+// belongs to it. Its peak is the latest of those with the highest score.
+pub spec fn sums_up(incident: Incident, alarms: [Match], length: Int) -> Bool {
+  opaque
+
+  peak = incident.peak
+  (any found in alarms { found.start == incident.start })
+    and (any found in alarms { found.start + length - 1 == incident.end })
+    and (any found in alarms { identical(found, peak) })
+    and belongs_to(peak, incident, length)
+    and every found in alarms {
+      if incident.start - length < found.start <= incident.end {
+        belongs_to(found, incident, length)
+          and (found.score < peak.score
+            or (found.score == peak.score and found.start <= peak.start))
+      }
+    }
+}
+
+// Each incident is still listed, unless it ends before `oldest`. If it was accepted it still is,
+// and if it was closed then nothing else about it has changed.
+pub spec fn are_carried_over(earlier: [Incident], later: [Incident], oldest: Int) -> Bool {
+  every before in earlier {
+    before.end < oldest or any after in later {
+      after.start == before.start
+        and after.end >= before.end
+        and (after.is_accepted or not before.is_accepted)
+        and (before.is_open
+          or identical(after, Incident { ..before, is_accepted: after.is_accepted }))
+    }
   }
 }
 
@@ -339,6 +398,24 @@ export fn Profile.add(edit self, reading: F64) -> Match? fails NotFinite {
     is_closest(found, @stream, @incidents_at(found), @length, @history)
   }
 
+  claim if succeeds {
+    identical(
+      @raised.alarms,
+      old @raised.alarms
+        + if result is some(found) and is_alarming(found, @alarm_level) { [found] } else { [] },
+    )
+  }
+
+  // A fault never becomes normal by itself while there's anything else to compare with.
+  claim if succeeds {
+    every incident in @raised.listed {
+      incident.is_accepted == any before in old @raised.listed {
+        before.start == incident.start
+          and (before.is_accepted or not (old self).raised.has_candidate())
+      }
+    }
+  }
+
   claim @estimate_has_held == (old @estimate_has_held and (fails or @search.is_sound()))
   claim if succeeds {
     @has_kept(if result is some(found) { [found] } else { [] }, old self)
@@ -356,6 +433,10 @@ export fn Profile.add(edit self, reading: F64) -> Match? fails NotFinite {
   }
 
   @raised.leave_a_candidate()
+  prove every found in @scored.items() {
+    not is_set_aside(found.precedent, @raised.listed, @length)
+  }
+
   @search.push(reading, @raised.aside)
   @witness = proof_only(if @estimate_has_held { some(@search) } else { @witness })
   @estimate_has_held = proof_only(@estimate_has_held and @search.is_sound())
@@ -375,6 +456,11 @@ export fn Profile.add(edit self, reading: F64) -> Match? fails NotFinite {
     is_flat: @search.is_newest_flat(),
   })
 
+  prove every earlier in @scored.items() {
+    not is_set_aside(earlier.precedent, @raised.listed, @length)
+  }
+
+  prove not is_set_aside(found.precedent, @raised.listed, @length)
   proof nearest_is_closest(@search, nearest, found, @stream, @raised.listed)
   @past_incidents = proof_only(@past_incidents + [@raised.listed])
   @scored.push(found)
@@ -423,6 +509,18 @@ export fn Profile.add_all(edit self, readings: [F64]) -> List<Match> fails NotFi
   }
 
   claim if succeeds { @has_kept(result, old self) }
+  claim if succeeds {
+    every found in result {
+      (found.incident is not none) == is_alarming(found, @alarm_level)
+    }
+  }
+
+  claim if succeeds {
+    identical(
+      @raised.alarms,
+      old @raised.alarms + result.filter(found => found.incident is not none),
+    )
+  }
 
   if readings.find_where(reading => not reading.is_finite()) is some(index) {
     fail NotFinite { position: @count + index }
@@ -431,7 +529,20 @@ export fn Profile.add_all(edit self, readings: [F64]) -> List<Match> fails NotFi
   var matches = List<Match>()
   for index, reading in readings {
     invariant identical(@stream, old @stream + readings[..index])
+    invariant identical(
+      @raised.alarms,
+      old @raised.alarms + matches.filter(found => found.incident is not none),
+    )
     invariant matches.size == max(0, @count - @length + 1 - first_start)
+
+    // The prover can find these two by itself, but only by a long search.
+    invariant every at, found in matches { found.start == first_start + at }
+    invariant every found in matches {
+      keeps_to_its_kind(found, @stream, @incidents_at(found), @length, @history)
+        and if @estimate_has_held {
+          is_closest(found, @stream, @incidents_at(found), @length, @history)
+        }
+    }
 
     prove every found in matches {
       keeps_to_its_kind(found, @stream + [reading], @incidents_at(found), @length, @history)
@@ -479,6 +590,13 @@ export fn Profile.matches(self) -> List<Match> {
 // peak even after those have left.
 export fn Profile.incidents(self) -> List<Incident> {
   claim identical(result, @raised.listed)
+  claim if @alarm_level is none { result.is_empty() }
+  claim every incident in result { sums_up(incident, @raised.alarms, @length) }
+  claim every incident in result { @count - @history <= incident.end < @count }
+  claim every incident in result { incident.is_open == (@count - @length < incident.end) }
+  claim every later in 0..result.size {
+    every earlier in 0..later { result[earlier].end < result[later].start }
+  }
 
   @raised.listed
 }
@@ -486,7 +604,21 @@ export fn Profile.incidents(self) -> List<Incident> {
 // Says that the listed incident with this start is no fault. From the next reading on it sets
 // nothing aside, so its shapes can be precedents. It stays listed, and accepting it again is
 // harmless.
-export fn Profile.accept(edit self, start: Int) fails NoSuchIncident { @raised.accept(start) }
+export fn Profile.accept(edit self, start: Int) fails NoSuchIncident {
+  claim succeeds == any incident in old @raised.listed { incident.start == start }
+  claim if fails { identical(self, old self) }
+  claim identical(self, Profile { ..old self, raised: @raised })
+  claim identical(@raised.alarms, old @raised.alarms)
+  claim @raised.listed.size == old @raised.listed.size
+  claim every index, before in old @raised.listed {
+    identical(@raised.listed[index], Incident {
+      ..before,
+      is_accepted: before.is_accepted or before.start == start,
+    })
+  }
+
+  @raised.accept(start)
+}
 
 // Up to `count` of the matches, highest score first. Each is the oddest that overlaps none before
 // it in the list. If nothing odd has happened, they're just the least ordinary, so look at the

@@ -1,6 +1,6 @@
 // Groups alarming stretches into incidents, and keeps track of the candidates that they set aside.
 
-import ../oddest { Incident, Match, NoSuchIncident, is_set_aside }
+import ../oddest { Incident, Match, NoSuchIncident, belongs_to, is_alarming, is_set_aside }
 
 pub type Incidents {
   pub readonly length: Int,
@@ -13,6 +13,8 @@ pub type Incidents {
   // Whether each candidate of the next stretch is set aside, oldest first. It's empty while nothing
   // is listed, so that a healthy stream doesn't pay for it.
   pub readonly aside: List<Bool> = [],
+  // Every alarming match that has been returned. It's only for claims, and takes no memory.
+  pub readonly alarms: ProofOnly<List<Match>> = proof_only([]),
 }
   claim 2 <= @length <= @history / 2 and @length <= @next <= Int.max_value() - @length + 1
   claim every incident in @listed {
@@ -25,6 +27,18 @@ pub type Incidents {
     every earlier in 0..later { @listed[earlier].end < @listed[later].start }
   }
 
+  // Each ends at a different reading, which bounds the memory.
+  claim every index, incident in @listed { incident.end + @listed.size - index < @next + @length }
+  claim @listed.size <= @history
+
+  claim every found in @alarms { found.start < @next and is_alarming(found, @level) }
+
+  claim every found in @alarms {
+    found.start < @next - @history
+      or any incident in @listed { belongs_to(found, incident, @length) }
+  }
+
+  claim every incident in @listed { oddest.sums_up(incident, @alarms, @length) }
   claim @aside.size == if @listed.is_empty() { 0 } else { @next - @length + 1 - @oldest() }
   claim every index, flag in @aside { flag == is_set_aside(@oldest() + index, @listed, @length) }
 
@@ -103,10 +117,25 @@ pub fn Incidents.record(edit self, take found: Match) -> Match {
   claim @length == old @length and @history == old @history and identical(@level, old @level)
   claim @next == old @next + 1
   claim identical(result, Match { ..old found, incident: result.incident })
+  claim (result.incident is not none) == is_alarming(result, @level)
+  claim identical(
+    @alarms,
+    if result.incident is none { old @alarms } else { old @alarms + [result] },
+  )
+  claim result.incident is none or any incident in @listed { belongs_to(result, incident, @length) }
+  claim oddest.are_carried_over(old @listed, @listed, @next + @length - 1 - @history)
+  claim every incident in @listed {
+    incident.is_accepted
+      == any before in old @listed { before.start == incident.start and before.is_accepted }
+  }
 
   // A match makes no difference to what's set aside before it.
   claim every start in (old self).oldest()..=old @next - @length {
     is_set_aside(start, @listed, @length) == is_set_aside(start, old @listed, @length)
+  }
+
+  claim every start in 0..=old @next - @length {
+    if is_set_aside(start, @listed, @length) { is_set_aside(start, old @listed, @length) }
   }
 
   end = found.start + @length - 1
@@ -125,6 +154,8 @@ pub fn Incidents.record(edit self, take found: Match) -> Match {
         is_accepted: false,
       })
     }
+
+    @alarms = proof_only(@alarms + [found])
   } else if edit @listed.last() is some(latest) {
     latest.is_open = found.start < latest.end
   }
