@@ -1,17 +1,18 @@
 // Watches a press whose stroke takes 40 readings. Its level and force drift all the time, which
-// doesn't matter. Twice a stroke goes wrong in shape, while every reading stays in range.
+// doesn't matter. Three strokes go wrong in shape, two of them in the same way, while every reading
+// stays in range.
 
 import math { pi }
 import oddest { Match, Profile }
 import random
 
 const stroke_length = 40
-const alarm_score = 1.5
+const alarm_level = 1.5
 
 // The pressure, from 0 to 1, at a point from 0 to 1 of the way through a stroke.
 fn pressure(stroke: Int, phase: F64) -> F64 {
   match stroke {
-    31 => (2.0 * pi * phase).sin().powi(2)       // It bounces.
+    31 | 53 => (2.0 * pi * phase).sin().powi(2)  // It bounces.
     44 => min(phase * 1.2, (1.0 - phase) * 6.0)  // It sticks on the way down.
     else => (pi * phase).sin().powi(2)
   }
@@ -37,8 +38,8 @@ fn print_list(title: Str, profile: Profile, matches: [Match]) {
 }
 
 fn main() {
-  var profile = Profile.new(length: stroke_length, history: 2000)
-  var rng = random.new(7), quiet_until = 0
+  var profile = Profile.new(length: stroke_length, history: 2000, alarm_level: alarm_level)
+  var rng = random.new(7)
   for position in 0..60 * stroke_length {
     level = 50.0 + F64(position) / 500.0
     force = 32.0 + 3.0 * (F64(position) / 300.0).sin()
@@ -46,14 +47,10 @@ fn main() {
     reading = level + force * pressure(position / stroke_length, phase) + 0.3 * rng.normal()
 
     found = profile.add(reading) else continue
-    if found.score > alarm_score and position >= quiet_until {
-      Console.print("Reading {position} ends a shape that hasn't been seen lately.")
-
-      // One fault raises the score of every stretch that overlaps it.
-      quiet_until = position + 2 * stroke_length
-    }
+    if found.incident == found.start { Console.print("Reading {position} raises an incident.") }
   }
 
+  print_list("Peaks of the incidents:", profile, profile.incidents().map(incident => incident.peak))
   print_list("Oddest:", profile, profile.oddest(3))
   print_list("Most faithfully repeated:", profile, profile.most_repeated(3))
 }
