@@ -21,13 +21,15 @@ fn main() {
 }
 ```
 
-demo/main.stet watches a press, and draws its two bad strokes. Build and run it with `stet build demo/main.stet -o tmp/demo && tmp/demo`.
+demo/main.stet watches a press, and raises an incident for each of its three bad strokes. Build and run it with `stet build demo/main.stet -o tmp/demo && tmp/demo`.
 
 | Call | What it does |
 |-|-|
-| `Profile.new(length, history, warm_up)` | Makes a profile. `length` is at least 2, and `history` is at least twice that. `warm_up` is optional. |
-| `add(reading)` | Returns a `Match { start, precedent, score, is_flat }` for the stretch that ends with this reading, or none during the warm-up. It fails on a NaN or an infinity. |
+| `Profile.new(length, history, warm_up, alarm_level)` | Makes a profile. `length` is at least 2, and `history` is at least twice that. `warm_up` and `alarm_level` are optional. |
+| `add(reading)` | Returns a `Match { start, precedent, score, is_flat, incident }` for the stretch that ends with this reading, or none during the warm-up. It fails on a NaN or an infinity. |
 | `add_all(readings)` | Adds a batch and returns its matches, or fails and adds nothing. |
+| `incidents()` | Lists each `Incident { start, end, peak, is_open, is_accepted }` whose end is in the history, oldest first. |
+| `accept(start)` | Says that a listed incident is no fault. It fails with `NoSuchIncident`, and changes nothing, if none starts there. |
 | `oddest(count)` | Lists the highest-scoring stretches in the history that don't overlap. |
 | `most_repeated(count)` | Lists the lowest-scoring repeats that don't overlap. |
 | `matches()` | Returns the match of every scored stretch in the history. |
@@ -39,22 +41,52 @@ Other languages get the same calls. For Python, `stet build --lib python oddest.
 - **Positions** count readings from 0, from the start of the stream.
 - **A score** is the Euclidean distance once both stretches have mean 0 and standard deviation 1. It runs from 0 to 2√length.
 - **A stretch is flat** if all of its readings are equal, and otherwise it's **shaped**. Two flat stretches are 0 apart, and a flat one is √length from any other. Any movement at all is a shape, so if an idle sensor jitters, replace its readings with a constant.
-- **The precedent** is the closest stretch of the same kind, flat or shaped, among those in the history that end before this one starts. So an idle spell doesn't cap the scores. Only if there's none of the same kind is it the latest of the other kind, with a score of exactly √length.
+- **The precedent** is the closest stretch of the same kind, flat or shaped, among those in the history that end before this one starts and aren't set aside. So an idle spell doesn't cap the scores. Only if there's none of the same kind is it the latest of the other kind, with a score of exactly √length.
 - **Ties go to the latest.** Every stretch of the same kind whose distance is within 1e-9 × √length of the smallest is tied for closest. So a score can be that much over the smallest distance.
 - **The warm-up** is how many readings must come before a stretch for it to be scored, from `length` to `history - length`. The default is four lengths, or as many as fit. Make it at least one whole cycle plus a length, or parts of the first cycle will look new.
-- **A fault is only new once.** If it happens again within the history, the first time is its precedent.
+- **With no alarm level, a fault is only new once.** If it happens again within the history, the first time is its precedent.
 - **`oddest` is a ranking.** If nothing odd has happened, it still lists the least ordinary stretches, so look at their scores.
 - **A repeat** is a shaped stretch whose score is below √length. Exactly √length isn't one. `most_repeated` lists nothing else, so it may be short or empty.
+
+## Incidents
+Give a profile an alarm level to get one report for each fault, every time, until you say that it's normal.
+
+```stet
+import lab/oddest { Profile }
+
+fn main() {
+  var profile = Profile.new(length: 4, history: 100, alarm_level: 1.0)
+  for position in 0..60 {
+    // A sawtooth, with the same fault twice.
+    reading = if position == 21 or position == 41 { 9 } else { position % 5 }
+    if profile.add(F64(reading)) is some(found) and found.incident == found.start {
+      Console.print("incident at {found.start}")
+    }
+  }
+}
+```
+
+- **The alarm level** is a score, at least 0 and below 2√length. A stretch is **alarming** if it scores above the level. Exactly equal isn't.
+- **An incident** runs from the first reading of its alarming stretches to the last. An alarming stretch joins the latest incident if they overlap, and otherwise starts a new one. Its match's `incident` is that incident's start, and any other match's is none. The **peak** is the highest-scoring match, and the latest if several are equal. An incident is **open** while a stretch that's yet to be scored could join it. It keeps its start and its peak after they've left the history.
+- **A stretch is set aside** while it shares any reading with an unaccepted incident, even if it wasn't alarming. It can't be a precedent, though it can be in either list. If every shaped stretch is set aside, a shaped one takes the latest flat one that remains, and scores exactly √length.
+- **Accept** a new product or a planned stop. From the next reading on, that incident sets nothing aside. It stays listed and accepted, even if more stretches join it, and no match changes. Accepting twice is harmless.
+- **A change that fills the history becomes normal.** If a stretch would have nothing left to be matched with, every listed incident is first accepted, whether or not the machine is healthy. So act on the first alert, or watch `is_accepted`. Faults that keep coming less than about three lengths apart can fill the history too, and a single bad reading can fill one of under five lengths. Make the history much longer than any fault that you want to keep hearing about.
+
+**To choose a level,** feed a healthy run to a profile that has the same settings and no level. Make it long enough to show all that the machine normally does, and take its highest score. Set the level well above that, and below the score of any fault that you have a record of. If ordinary cycles score about 0.16 and a bad one 4.46, then 1 will do. Keep it below √length to hear about a stop, or about movement in an idle stream, since those score exactly that. Even an exact cycle needs a level a little over 0, to allow for rounding. A fault during the warm-up is never scored, so it counts as normal.
 
 ## Cost
 A reading takes time in proportion to the history, since running dot products rule out nearly every candidate and only the rest are compared directly. With a length of 100 and a history of 10,000, that was about 10 µs on one core of a Xeon server. Idle spells, and new shapes that are far from everything earlier, cost about the same. The worst case is history × length, for a stream whose stretches are all nearly but not exactly one shape, such as a ramp with very slight jitter, or a very slow wave with no noise. At the same sizes that took about 300 µs. bench/main.stet times both.
 
+Many incidents, or one long one, usually add a fifth to a half to the time. A stop or a start, which leaves no stretch of the right kind, takes up to about four times as long. The exception is a fault that's very slight, with a score under about 0.002 at length 100 or 1 at length 10,000, in a stream that has no noise. Every earlier cycle is then nearly but not exactly the fault's shape. If those cycles' readings are identical, that takes up to about 12 times as long as usual. If they aren't, as in a ramp, it's the worst case above, for as long as the fault lasts.
+
 Memory is roughly 300 bytes for each reading of history. A list takes time in proportion to the history for each stretch in it.
 
 ## What's proved
+A stretch "could be" a precedent if it's in the history, ends before the new one starts and isn't set aside.
+
 - The precedent that's reported ends before its stretch starts, and was in the history when that stretch ended.
 - A score is exactly what the package's direct comparison gives for the readings at the match's two positions, however long the stream has run. It's never negative, infinite or over 2√length, where it's capped against rounding.
-- A shaped stretch is never matched with a flat one while a shaped one could be its precedent, nor a flat one with a shaped one while a flat one could be. If none of its own kind could be, the precedent is the latest stretch that ends before it starts.
+- A shaped stretch is never matched with a flat one while a shaped one could be its precedent, nor a flat one with a shaped one while a flat one could be. If none of its own kind could be, the precedent is the latest stretch that could be.
 - `is_flat` is true exactly when the stretch's readings are all equal. The score is exactly 0 if the stretch and its precedent are both flat, and exactly √length if just one is.
 - `add` returns a match exactly when the warm-up is over. `add_all` returns one for each stretch that ends in the batch and starts after the warm-up, in order. No stretch that started during the warm-up is ever returned or listed.
 - `matches` holds exactly what those calls returned, unchanged, for as long as each stretch is in the history. The lists are drawn from those matches.
@@ -62,15 +94,21 @@ Memory is roughly 300 bytes for each reading of history. A list takes time in pr
 - Everything in `most_repeated` is shaped, scored below √length, and has a shaped precedent.
 - `stretch` returns the readings that were added at those positions, and none exactly when they aren't all in the history.
 - A reading or a batch is refused exactly when it has a NaN or an infinity. Then nothing changes, and the failure gives the first such reading's position.
+- No stretch is given a precedent that shares a reading with an unaccepted incident.
+- A match gives an incident exactly when it's alarming. While its stretch is in the history, it lies within a listed incident that has that start. Incidents are listed oldest first and never overlap, and there are none with no level.
+- An incident starts with an alarming stretch and ends with one. Its peak is the highest-scoring of its matches, and the latest of equals, counting those that have left the history. It's open exactly while the next stretch would overlap it.
+- An incident is listed exactly as long as its end is in the history. Once it's closed, nothing about it changes but being accepted, and once it's accepted it stays so.
+- `accept` succeeds exactly for a listed incident's start, and changes no other incident and no match. `add` accepts the listed incidents exactly when no stretch could otherwise be the precedent.
 - The number of items that a profile stores is bounded by its history, and no index goes out of range.
 
-**One proof has a condition.** Among the stretches of its own kind, the precedent is the latest that's tied for closest, *provided that the running products have stayed within their error estimate.* The proof takes the estimate's size from the code. If they strayed beyond it, a score could be too high, though it would still be the distance to the precedent that's reported.
+**One proof has a condition.** Among the stretches of its own kind that could be, the precedent is the latest that's tied for closest, *provided that the running products have stayed within their error estimate.* The proof takes the estimate's size from the code. If they strayed beyond it, a score could be too high, though it would still be the distance to the precedent that's reported.
 
 ## What's only tested
 - **That the error estimate holds.** Every product is compared with a direct comparison after every reading, at lengths from 2 to 2,000. Single pairs are followed for a few readings at lengths of 30,000 and 1,000,000. The proof's own condition is also tried on a real search, at short lengths. Nothing checks the estimate at run time.
 - **That direct comparison is right,** when neither stretch is flat: that it gives the Euclidean distance within rounding, and never a NaN. The claims share that arithmetic, in internal/shape.stet, with the code. Its rounding grows with the length, and is tested to 1e-11 × √length at a length of 1,000,000.
-- **That the products save work.** On noisy streams, they rule out every candidate but the closest. They also rule out flat stretches for a shaped one, and crowds of equally distant stretches, which are timed at a length of 10,000.
+- **That the products save work.** On noisy streams, they rule out every candidate but the closest. They also rule out flat stretches for a shaped one, and crowds of equally distant stretches, which are timed at a length of 10,000. Streams with incidents are timed at a length of 2,000.
+- **That alarming stretches which don't overlap get separate incidents,** and that a batch gives the very same matches and incidents as its readings would one at a time.
 
-The whole package is also compared with a plain search, which checks ties to within 1e-13 × √length, and from Python with exact arithmetic, at lengths up to 10,000. The streams have huge spikes, high levels, extreme scales, near ties and long runs.
+The whole package is also compared with a plain search, which checks ties to within 1e-13 × √length, and from Python with exact arithmetic, at lengths up to 10,000. The streams have huge spikes, high levels, extreme scales, near ties and long runs. The plain search keeps its own incidents too, and some are accepted along the way.
 
 One limit is checked at run time: `add` panics if the count of readings would pass 2^56. It would also panic if the search found no highest product to start from, which only a bug in the package could cause.
