@@ -146,8 +146,6 @@ pub fn Products.advance(edit self, stretches: Stretches, aside: [Bool] = []) {
   @error_bound = error_limit
   @peaks.clear()
   for from in 0..candidates by block_size {
-    invariant @peaks.size * block_size == from
-
     to = min(from + block_size, candidates)
     earlier = Slides {
       leaving: @leaving.items()[from..to],

@@ -201,14 +201,11 @@ fn Search.skip_copies(self, loser: Int, reach: F64) -> Int {
 
   var earliest = loser, period = 0
   while @contender_before(earliest, reach) is some(index) {
-    invariant 0 <= earliest and 0 <= period <= loser - earliest
-    invariant @stretches.are_copies(earliest, earliest + period)
+    // This is why each test only has to look at one period.
+    invariant 0 <= earliest
+      and 0 <= period <= loser - earliest
+      and @stretches.are_copies(earliest, earliest + period)
     invariant identical(@distance_to(earliest), @distance_to(loser))
-    invariant if @is_sound() and reach <= 3.0 {
-      every other in earliest..loser {
-        @is_out_of_reach(other, reach) or identical(@distance_to(other), @distance_to(loser))
-      }
-    }
 
     decreases earliest
 

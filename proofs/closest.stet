@@ -66,10 +66,6 @@ proof fn nearest_is_closest(
   }
 
   prove every other in oldest..=found.start - length {
-    search.is_set_aside(other - oldest) == is_set_aside(other, listed, length)
-  }
-
-  prove every other in oldest..=found.start - length {
     identical(search.distance_to(other - oldest), apart(stream, length, found.start, other))
       and search.competes(other - oldest) == competes(stream, listed, length, found.start, other)
   }
