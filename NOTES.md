@@ -1,7 +1,7 @@
 # Notes
 
 ## Open questions about the spec
-None.
+- Should a very slight fault in a stream with no noise be allowed to be slow? On a perfect ramp, such as a counter that skips one count at length 1,000, every earlier stretch is almost exactly as far from the fault. The running products can't tell which are tied, so rules 2 and 9 have them all compared, and that's the worst-case time. With no level it lasts until the fault has a precedent, and with one it lasts as long as the fault does. The rules are kept for now. A wider tie would make such faults rarer.
 
 ## Rules that must always hold
 1. A stretch is never matched with one that overlaps it or comes later.
@@ -26,6 +26,6 @@ None.
 - A listed stretch may overlap another listed stretch's precedent.
 - Stretches from the warm-up can be precedents, though they have no scores of their own.
 - The position in a `NotFinite` failure counts from the start of the stream, even in a batch.
-- Streams that are mostly idle, or whose new shapes are far from everything earlier, must not fall to the worst-case time. Nor may many incidents, or one long one, bring it on.
+- Streams that are mostly idle, or whose new shapes are far from everything earlier, must not fall to the worst-case time. Nor may many incidents, or one long one, bring it on, apart from the open question above.
 - A bad alarm level is only reported if the other settings are good.
 - When a stretch has no candidate and the listed incidents are accepted, a new incident that this stretch then starts is unaccepted.

@@ -77,7 +77,7 @@ fn main() {
 ## Cost
 A reading takes time in proportion to the history, since running dot products rule out nearly every candidate and only the rest are compared directly. With a length of 100 and a history of 10,000, that was about 10 µs on one core of a Xeon server. Idle spells, and new shapes that are far from everything earlier, cost about the same. The worst case is history × length, for a stream whose stretches are all nearly but not exactly one shape, such as a ramp with very slight jitter, or a very slow wave with no noise. At the same sizes that took about 300 µs. bench/main.stet times both.
 
-Many incidents, or one long one, usually add a fifth to a half to the time. A stop or a start, which leaves no stretch of the right kind, takes up to about four times as long. The exception is a fault that's very slight, with a score under about 0.002 at length 100 or 1 at length 10,000, in a stream that has no noise. Every earlier cycle is then nearly but not exactly the fault's shape. If those cycles' readings are identical, that takes up to about 12 times as long as usual. If they aren't, as in a ramp, it's the worst case above, for as long as the fault lasts.
+Many incidents, or one long one, usually add a fifth to a half to the time. A stop or a start, which leaves no stretch of the right kind, takes up to about four times as long. The exception is a fault that's very slight, with a score under about 0.002 at length 100 or 1 at length 10,000, in a stream that has no noise. Every earlier cycle is then nearly but not exactly the fault's shape. If those cycles' readings are identical, that takes up to about 12 times as long as usual. If they aren't, each is compared directly for as long as the fault lasts, which on a ramp is the worst case above.
 
 Memory is roughly 300 bytes for each reading of history. A list takes time in proportion to the history for each stretch in it.
 
@@ -107,7 +107,7 @@ A stretch "could be" a precedent if it's in the history, ends before the new one
 - **That the error estimate holds.** Every product is compared with a direct comparison after every reading, at lengths from 2 to 2,000. Single pairs are followed for a few readings at lengths of 30,000 and 1,000,000. The proof's own condition is also tried on a real search, at short lengths. Nothing checks the estimate at run time.
 - **That direct comparison is right,** when neither stretch is flat: that it gives the Euclidean distance within rounding, and never a NaN. The claims share that arithmetic, in internal/shape.stet, with the code. Its rounding grows with the length, and is tested to 1e-11 × √length at a length of 1,000,000.
 - **That the products save work.** On noisy streams, they rule out every candidate but the closest. They also rule out flat stretches for a shaped one, and crowds of equally distant stretches, which are timed at a length of 10,000. Streams with incidents are timed at a length of 2,000.
-- **That alarming stretches which don't overlap get separate incidents,** and that a batch gives the very same matches and incidents as its readings would one at a time.
+- **That a batch gives the very same matches and incidents** as its readings would one at a time.
 
 The whole package is also compared with a plain search, which checks ties to within 1e-13 × √length, and from Python with exact arithmetic, at lengths up to 10,000. The streams have huge spikes, high levels, extreme scales, near ties and long runs. The plain search keeps its own incidents too, and some are accepted along the way.
 
