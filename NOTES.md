@@ -1,7 +1,7 @@
 # Notes
 
 ## Open questions about the spec
-- Should a very slight fault in a stream with no noise be allowed to be slow? On a perfect ramp, such as a counter that skips one count at length 1,000, every earlier stretch is almost exactly as far from the fault. The running products can't tell which are tied, so rules 2 and 9 have them all compared, and that's the worst-case time. With no level it lasts until the fault has a precedent, and with one it lasts as long as the fault does. The rules are kept for now. A wider tie would make such faults rarer.
+- How should you hear of an alarm when the level changes while an incident is open? You asked that the first alarming stretch after a change start a new incident. If that stretch overlaps the open incident, the two incidents would overlap, which rule 13 forbids. So in just that case it joins the open one, even an accepted one, and there's no new alert. A new incident there would mean letting incidents overlap, or cutting the old one short of its own stretches. A separate mark on the match would give the alert and keep the rule.
 
 ## Rules that must always hold
 1. A stretch is never matched with one that overlaps it or comes later.
@@ -16,9 +16,10 @@
 10. A tie is 1e-9 times the square root of the length, and counts as within rounding. So an exact repeat may not score exactly 0.
 11. A repeat is a shaped stretch whose score, as returned, is below the square root of the length. Nothing else is listed as repeated, and no better repeat is left out unless it overlaps a listed one.
 12. No stretch is ever given a precedent that shares a reading with an unaccepted incident.
-13. A stretch is alarming if its score, as returned, is above the alarm level. Every alarming stretch belongs to exactly one incident, and incidents never overlap. With no level there are none.
+13. A stretch is alarming if its score, as returned, is above the alarm level that was in force when it was scored, and a match gives an incident exactly when its stretch is alarming. Every alarming stretch belongs to exactly one incident, and incidents never overlap. Until there's a level there are none.
 14. An incident's peak is its highest-scoring match, and the latest if several are equal. Once an incident is closed, nothing about it changes but being accepted.
 15. An incident is only accepted by the user, or when a stretch would have no candidate of either kind, which accepts every listed one. It then stays accepted.
+16. Setting a level changes no match that has been returned, and a refused level changes nothing at all.
 
 ## Other rules
 - In both lists, stretches with equal scores are taken latest first.
@@ -26,6 +27,7 @@
 - A listed stretch may overlap another listed stretch's precedent.
 - Stretches from the warm-up can be precedents, though they have no scores of their own.
 - The position in a `NotFinite` failure counts from the start of the stream, even in a batch.
-- Streams that are mostly idle, or whose new shapes are far from everything earlier, must not fall to the worst-case time. Nor may many incidents, or one long one, bring it on, apart from the open question above.
+- Streams that are mostly idle, or whose new shapes are far from everything earlier, must not fall to the worst-case time. Nor may many incidents, or one long one, bring it on. The owner allows one exception: a very slight fault in a stream with no noise may be slow. The tie isn't to be widened for it, and README.md has to tell users of that limit.
 - A bad alarm level is only reported if the other settings are good.
 - When a stretch has no candidate and the listed incidents are accepted, a new incident that this stretch then starts is unaccepted.
+- Setting the level that a profile already has changes nothing, and 0 and -0 are the same level.
