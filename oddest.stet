@@ -83,6 +83,7 @@ pub type Profile {
   pub readonly length: Int,
   pub readonly history: Int,
   pub readonly warm_up: Int,
+  // The level that the next stretch will be judged by.
   pub readonly alarm_level: F64?,
   // How many readings have been added, which is also the position of the next one.
   pub readonly count: Size,
@@ -357,9 +358,7 @@ export fn Profile.new(
   }
 
   if not (length <= wait <= room) { fail :warm_up_out_of_range }
-  if alarm_level is some(level) and not (0.0 <= level < 2.0 * F64(length).sqrt()) {
-    fail :alarm_level_out_of_range
-  }
+  if alarm_level is some(level) { check_level(level, length) }
 
   Profile {
     length,
@@ -371,6 +370,21 @@ export fn Profile.new(
     scored: Recent.new(room + 1),
     raised: Incidents.new(length, history, wait, alarm_level),
   }
+}
+
+fn check_level(level: F64, length: Int) fails BadSetting {
+  if not (0.0 <= level < 2.0 * F64(length).sqrt()) { fail :alarm_level_out_of_range }
+}
+
+// Sets the alarm level from the next reading on, whether or not there was one. It allows the same
+// levels as `new`. Nothing earlier is judged again, so every match and incident stays as it is.
+// Incidents never overlap, so an alarming stretch that overlaps an open one still joins it.
+export fn Profile.set_alarm_level(edit self, level: F64) fails BadSetting {
+  check_level(level, @length)
+  if @alarm_level == level { return }
+
+  @alarm_level = level
+  @raised.set_level(level)
 }
 
 // Adds a reading, and scores the stretch that ends with it. Returns none during the warm-up.

@@ -55,6 +55,8 @@ pub fn Incidents.new(length: Int, history: Int, warm_up: Int, level: F64?) -> In
   Incidents { length, history, level, next: warm_up }
 }
 
+pub fn Incidents.set_level(edit self, level: F64) { @level = level }
+
 pub fn Incidents.accept(edit self, start: Int) fails NoSuchIncident {
   claim succeeds == any incident in old @listed { incident.start == start }
   claim if fails { identical(self, old self) }
