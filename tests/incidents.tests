@@ -354,6 +354,32 @@ test "incidents agree with the model when some are accepted along the way" (
   )
 }
 
+test "incidents agree with the model when the level changes along the way" (
+  faults: [(u8, i8); 16],
+  changes: [(u8, u8); 24],
+  accepts: [(u8, u8); 6],
+  first_step: u8?,
+  period: u8,
+  length: Length,
+  spare: Spare,
+) {
+  // The lowest and highest of these are out of range.
+  levels = changes.map(((when, step)) => (when, (F64(step % 18) - 1.0) / 8.0 * F64(length).sqrt()))
+  check_scores(
+    faulty(1 + period % 4, faults),
+    length,
+    2 * length + spare,
+    level: first_step.map(step => level_at(step, length)),
+    accepts: accepts,
+    levels: levels,
+  )
+}
+
+test "incidents agree with the model when the level changes before every reading" {
+  levels = List.filled_by(150, i => (u8(i), level_at(u8(i * 7 % 10), 4)))
+  check_scores(signals.generate(each(Signal.all), 150, 1), 4, 40, levels: levels)
+}
+
 test "incidents agree with the model over several blocks of candidates" {
   set_time_limit(120s)
   var readings = signals.generate(each(Signal.exact_cycle, :almost_exact_cycle, :near_ties), 900, 1)

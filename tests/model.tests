@@ -69,7 +69,8 @@ fn Record.raise(edit self, found: Match) -> Int {
 
 // Feeds the readings to a profile, and compares each answer with a search of every earlier stretch.
 // To save time on a long stream, the answers before position `from` can be left out. Each item of
-// `accepts` is a position, and which of the incidents listed after that reading to accept.
+// `accepts` is a position, and which of the incidents listed after that reading to accept. Each
+// item of `levels` is a position, and a level to set just before that reading.
 pub fn check_scores(
   readings: [F64],
   length: Int,
@@ -77,13 +78,28 @@ pub fn check_scores(
   from: Int = 0,
   level: F64? = none,
   accepts: [(u8, u8)] = [],
+  levels: [(u8, F64)] = [],
 ) {
   rounding = 1e-13 * F64(length).sqrt()
   tie = 1e-9 * F64(length).sqrt()
 
   var profile = Profile.new(length, history, length, level), shapes = Map<Int, List<F64>>()
-  var record = Record { length, history }
+  var record = Record { length, history }, in_force = level
   for position, reading in readings {
+    for (when, wanted) in levels {
+      if when != position { continue }
+      before = (profile.matches(), profile.incidents())
+      if wanted >= 0.0 and wanted / 2.0 < F64(length).sqrt() {
+        profile.set_alarm_level(wanted)
+        in_force = wanted
+      } else {
+        expect profile.set_alarm_level(wanted) fails :alarm_level_out_of_range
+      }
+
+      expect (profile.matches(), profile.incidents()) == before
+      expect profile.alarm_level == in_force
+    }
+
     answer = profile.add(reading)
     start = position + 1 - length
     if start < max(0, from - history) { continue }
@@ -121,7 +137,7 @@ pub fn check_scores(
     // A tie goes to the latest.
     expect distances[found.precedent - oldest + 1..].all(later => later > closest + tie - rounding)
 
-    is_alarming = level is some(limit) and found.score > limit
+    is_alarming = in_force is some(limit) and found.score > limit
     incident = if is_alarming { some(record.raise(found)) } else { none }
     expect found.incident == incident
     listed = record.listed()
