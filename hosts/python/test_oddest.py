@@ -103,6 +103,17 @@ class Incidents(unittest.TestCase):
             self.assertIn(repeat, profile.add_all(self.READINGS[30:]))
             self.assertEqual([(i.start, i.is_accepted) for i in profile.incidents()], [(18, True)])
 
+    def test_a_level_can_be_set_on_a_running_profile(self):
+        with Profile(4, 100, 8) as profile, Profile(4, 100, 8, 1) as fixed:
+            matches = profile.add_all(self.READINGS[:20])
+            profile.set_alarm_level(1)
+            for bad in (-0.1, 4, math.nan, math.inf):
+                with self.assertRaisesRegex(BadSetting, "alarm_level"):
+                    profile.set_alarm_level(bad)
+            matches += profile.add_all(self.READINGS[20:])
+            self.assertEqual(matches, fixed.add_all(self.READINGS))
+            self.assertEqual([(i.start, i.end) for i in profile.incidents()], [(18, 23), (38, 43)])
+
 
 class Speed(unittest.TestCase):
     def seconds(self, reading, length, history, level=None):
