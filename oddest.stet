@@ -94,6 +94,8 @@ pub type Profile {
   pub readonly stream: ProofOnly<List<F64>> = proof_only([]),
   // The incidents that were listed just after each reading. It's only for claims too.
   pub readonly past_incidents: ProofOnly<List<List<Incident>>> = proof_only([]),
+  // The level that was in force at each reading. It's only for claims too.
+  pub readonly past_levels: ProofOnly<List<F64?>> = proof_only([]),
   // Whether the products' error estimate has held after every reading. It's only for claims too.
   // That it's always true is tested, and not proved.
   pub readonly estimate_has_held: ProofOnly<Bool> = proof_only(true),
@@ -109,6 +111,7 @@ pub type Profile {
   claim @raised.next == max(@warm_up, @count - @length + 1)
   claim @raised.next > @warm_up or @raised.listed.is_empty()
   claim @past_incidents.size == @count
+  claim @past_levels.size == @count
 
   // There's a match for each stretch in the history that started after the warm-up, and no other.
   claim @scored.items().size == max(0, @count - @length + 1 - @first_scored())
@@ -129,12 +132,15 @@ pub type Profile {
     not is_set_aside(found.precedent, @raised.listed, @length)
   }
 
+  // A match is judged by the level that was in force when it was scored, and never again.
   claim every found in @scored.items() {
-    if is_alarming(found, @alarm_level) {
-      any incident in @raised.listed { belongs_to(found, incident, @length) }
-    } else {
-      found.incident is none
-    }
+    (found.incident is not none) == is_alarming(found, @level_at(found))
+  }
+
+  claim every found in @raised.alarms { is_alarming(found, @level_at(found)) }
+  claim every found in @scored.items() {
+    found.incident is none
+      or any incident in @raised.listed { belongs_to(found, incident, @length) }
   }
 
   claim every method {
@@ -158,6 +164,11 @@ spec fn Profile.first_scored(self) -> Int { max(@warm_up, @count - @history) }
 // The incidents that were listed when a match was returned.
 pub spec fn Profile.incidents_at(self, found: Match) -> [Incident] {
   @past_incidents.get(found.start + @length - 1) else []
+}
+
+// The level that was in force when a match was scored.
+pub spec fn Profile.level_at(self, found: Match) -> F64? {
+  try @past_levels.get(found.start + @length - 1)
 }
 
 // The stretch at this position shares a reading with an unaccepted incident.
@@ -380,6 +391,16 @@ fn check_level(level: F64, length: Int) fails BadSetting {
 // levels as `new`. Nothing earlier is judged again, so every match and incident stays as it is.
 // Incidents never overlap, so an alarming stretch that overlaps an open one still joins it.
 export fn Profile.set_alarm_level(edit self, level: F64) fails BadSetting {
+  claim succeeds == (0.0 <= level < 2.0 * F64(@length).sqrt())
+  claim if fails { fails :alarm_level_out_of_range } else { @alarm_level == level }
+  claim if fails or old @alarm_level == level { identical(self, old self) }
+  claim identical(self, Profile { ..old self, alarm_level: @alarm_level, raised: @raised })
+  claim identical(@raised.alarms, old @raised.alarms)
+
+  // No answer is taken back, no fault is forgotten, and nothing has to be accepted again.
+  claim identical(@matches(), (old self).matches())
+  claim identical(@incidents(), (old self).incidents())
+
   check_level(level, @length)
   if @alarm_level == level { return }
 
@@ -396,6 +417,11 @@ export fn Profile.add(edit self, reading: F64) -> Match? fails NotFinite {
   claim if succeeds { identical(@stream, old @stream + [reading]) }
   claim if succeeds {
     identical(@past_incidents, old @past_incidents + [@raised.listed])
+  }
+
+  claim if succeeds { identical(@past_levels, old @past_levels + [@alarm_level]) }
+  claim if succeeds and result is some(found) {
+    (found.incident is not none) == is_alarming(found, @alarm_level)
   }
 
   claim if succeeds { (result is none) == (@count - @length < @warm_up) }
@@ -455,6 +481,7 @@ export fn Profile.add(edit self, reading: F64) -> Match? fails NotFinite {
   @witness = proof_only(if @estimate_has_held { some(@search) } else { @witness })
   @estimate_has_held = proof_only(@estimate_has_held and @search.is_sound())
   @stream = proof_only(@stream + [reading])
+  @past_levels = proof_only(@past_levels + [@alarm_level])
   @count += 1
   start = @count - @length
   if start < @warm_up {
@@ -494,6 +521,10 @@ export fn Profile.add_all(edit self, readings: [F64]) -> List<Match> fails NotFi
   claim if fails { identical(self, old self) } else { @count == old @count + readings.size }
   claim has_same_settings(self, old self)
   claim if succeeds { identical(@stream, old @stream + readings) }
+  claim if succeeds {
+    identical(@past_levels, old @past_levels + List.filled(readings.size, @alarm_level))
+  }
+
   claim if succeeds {
     every found in result {
       found.start >= @warm_up and has_fair_precedent(found, @length, @history)
@@ -543,6 +574,7 @@ export fn Profile.add_all(edit self, readings: [F64]) -> List<Match> fails NotFi
   var matches = List<Match>()
   for index, reading in readings {
     invariant identical(@stream, old @stream + readings[..index])
+    invariant identical(@past_levels, old @past_levels + List.filled(index, @alarm_level))
     invariant identical(
       @raised.alarms,
       old @raised.alarms + matches.filter(found => found.incident is not none),

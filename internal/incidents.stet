@@ -31,7 +31,8 @@ pub type Incidents {
   claim every index, incident in @listed { incident.end + @listed.size - index < @next + @length }
   claim @listed.size <= @history
 
-  claim every found in @alarms { found.start < @next and is_alarming(found, @level) }
+  claim every found in @alarms { found.start < @next and not found.score.is_nan() }
+  claim @level is not none or @alarms.is_empty()
 
   claim every found in @alarms {
     found.start < @next - @history
