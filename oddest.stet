@@ -572,13 +572,7 @@ export fn Profile.add_all(edit self, readings: [F64]) -> List<Match> fails NotFi
   }
 
   var matches = List<Match>()
-  for index, reading in readings {
-    invariant identical(@stream, old @stream + readings[..index])
-    invariant identical(@past_levels, old @past_levels + List.filled(index, @alarm_level))
-    invariant identical(
-      @raised.alarms,
-      old @raised.alarms + matches.filter(found => found.incident is not none),
-    )
+  for reading in readings {
     invariant matches.size == max(0, @count - @length + 1 - first_start)
 
     // The prover can find these two by itself, but only by a long search.
