@@ -26,6 +26,7 @@ demo/main.stet watches a press, and raises an incident for each of its three bad
 | Call | What it does |
 |-|-|
 | `Profile.new(length, history, warm_up, alarm_level)` | Makes a profile. `length` is at least 2, and `history` is at least twice that. `warm_up` and `alarm_level` are optional. |
+| `set_alarm_level(level)` | Sets the level from the next reading on, whether or not there was one. It fails as `new` does, and changes nothing, if the level is out of range. |
 | `add(reading)` | Returns a `Match { start, precedent, score, is_flat, incident }` for the stretch that ends with this reading, or none during the warm-up. It fails on a NaN or an infinity. |
 | `add_all(readings)` | Adds a batch and returns its matches, or fails and adds nothing. |
 | `incidents()` | Lists each `Incident { start, end, peak, is_open, is_accepted }` whose end is in the history, oldest first. |
@@ -49,7 +50,7 @@ Other languages get the same calls. For Python, `stet build --lib python oddest.
 - **A repeat** is a shaped stretch whose score is below √length. Exactly √length isn't one. `most_repeated` lists nothing else, so it may be short or empty.
 
 ## Incidents
-Give a profile an alarm level to get one report for each fault, every time, until you say that it's normal.
+Give a profile an alarm level, when you make it or at any time after, to get one report for each fault, every time, until you say that it's normal.
 
 ```stet
 import lab/oddest { Profile }
@@ -66,13 +67,33 @@ fn main() {
 }
 ```
 
-- **The alarm level** is a score, at least 0 and below 2√length. A stretch is **alarming** if it scores above the level. Exactly equal isn't.
-- **An incident** runs from the first reading of its alarming stretches to the last. An alarming stretch joins the latest incident if they overlap, and otherwise starts a new one. Its match's `incident` is that incident's start, and any other match's is none. The **peak** is the highest-scoring match, and the latest if several are equal. An incident is **open** while a stretch that's yet to be scored could join it. It keeps its start and its peak after they've left the history.
+- **The alarm level** is a score, at least 0 and below 2√length. A stretch is **alarming** if it scores above the level that's in force when it's scored. Exactly equal isn't.
+- **An incident** runs from the first reading of its alarming stretches to the last. An alarming stretch joins the latest incident if they overlap, and otherwise starts a new one. Its match's `incident` is that incident's start, and any other match's is none. The **peak** is the highest-scoring of its alarming matches, and the latest if several are equal. An incident is **open** while a stretch that's yet to be scored could join it. It keeps its start and its peak after they've left the history.
 - **A stretch is set aside** while it shares any reading with an unaccepted incident, even if it wasn't alarming. It can't be a precedent, though it can be in either list. If every shaped stretch is set aside, a shaped one takes the latest flat one that remains, and scores exactly √length.
 - **Accept** a new product or a planned stop. From the next reading on, that incident sets nothing aside. It stays listed and accepted, even if more stretches join it, and no match changes. Accepting twice is harmless.
 - **A change that fills the history becomes normal.** If a stretch would have nothing left to be matched with, every listed incident is first accepted, whether or not the machine is healthy. So act on the first alert, or watch `is_accepted`. Faults that keep coming less than about three lengths apart can fill the history too, and a single bad reading can fill one of under five lengths. Make the history much longer than any fault that you want to keep hearing about.
 
-**To choose a level,** feed a healthy run to a profile that has the same settings and no level. Make it long enough to show all that the machine normally does, and take its highest score. Set the level well above that, and below the score of any fault that you have a record of. If ordinary cycles score about 0.16 and a bad one 4.46, then 1 will do. Keep it below √length to hear about a stop, or about movement in an idle stream, since those score exactly that. Even an exact cycle needs a level a little over 0, to allow for rounding. A fault during the warm-up is never scored, so it counts as normal.
+**To choose a level,** start a profile with none, and feed it a healthy run. Make that long enough to show all that the machine normally does, and take its highest score. Then call `set_alarm_level` and carry on. You don't need a second profile. Set the level well above that score, and below the score of any fault that you have a record of. If ordinary cycles score about 0.16 and a bad one 4.46, then 1 will do. Keep it below √length to hear about a stop, or about movement in an idle stream, since those score exactly that. Even an exact cycle needs a level a little over 0, to allow for rounding. A fault during the warm-up, or before there's a level, raises no incident, so it counts as normal.
+
+```stet
+import lab/oddest { Profile }
+
+fn main() {
+  readings = List.filled_by(60, i => if i == 41 { 9.0 } else { F64(i % 5) })
+  var profile = Profile.new(length: 4, history: 100)
+  healthy = profile.add_all(readings[..30])
+  highest = healthy.map(found => found.score).max() else panic("the warm-up is over")
+
+  profile.set_alarm_level(highest + 1.0)
+  for found in profile.add_all(readings[30..]) {
+    if found.incident == found.start { Console.print("incident at {found.start}") }
+  }
+}
+```
+
+**If the level proves too low or too high,** set another. It can't be taken away, and setting the same one changes nothing.
+- **Nothing earlier is judged again.** The new level starts with the stretch that ends with the next reading. Listed incidents stay listed, accepted or not as they were. The unaccepted ones go on setting stretches aside, even if their peaks are below the new level, so accept any that were false alarms. A fault that the old level missed is still a precedent, so a lower level won't report its repeats while it's in the history.
+- **The next alarming stretch starts a new incident, unless it overlaps an open one.** Incidents never overlap, so it then joins that one, even if it's accepted, and its `incident` isn't its own `start`. To hear of it anyway, also alert on the first match that gives any incident after you change the level.
 
 ## Cost
 A reading takes time in proportion to the history, since running dot products rule out nearly every candidate and only the rest are compared directly. With a length of 100 and a history of 10,000, that was about 10 µs on one core of a Xeon server. Idle spells, and new shapes that are far from everything earlier, cost about the same. The worst case is history × length, for a stream whose stretches are all nearly but not exactly one shape, such as a ramp with very slight jitter, or a very slow wave with no noise. At the same sizes that took about 300 µs. bench/main.stet times both.
@@ -95,7 +116,8 @@ A stretch "could be" a precedent if it's in the history, ends before the new one
 - `stretch` returns the readings that were added at those positions, and none exactly when they aren't all in the history.
 - A reading or a batch is refused exactly when it has a NaN or an infinity. Then nothing changes, and the failure gives the first such reading's position.
 - No stretch is given a precedent that shares a reading with an unaccepted incident.
-- A match gives an incident exactly when it's alarming. While its stretch is in the history, it lies within a listed incident that has that start. Incidents are listed oldest first and never overlap, and there are none with no level.
+- A match gives an incident exactly when its score was above the level in force when it was scored. While its stretch is in the history, it lies within a listed incident that has that start. Incidents are listed oldest first and never overlap, and there are none with no level.
+- `set_alarm_level` succeeds exactly for the levels that `new` allows, and the level is then in force until another is set. It changes no match and no incident. A refused level changes nothing at all, and nor does the one that's already in force.
 - An incident starts with an alarming stretch and ends with one. Its peak is the highest-scoring of its matches, and the latest of equals, counting those that have left the history. It's open exactly while the next stretch would overlap it.
 - An incident is listed exactly as long as its end is in the history. Once it's closed, nothing about it changes but being accepted, and once it's accepted it stays so.
 - `accept` succeeds exactly for a listed incident's start, and changes no other incident and no match. `add` accepts the listed incidents exactly when no stretch could otherwise be the precedent.
@@ -109,6 +131,6 @@ A stretch "could be" a precedent if it's in the history, ends before the new one
 - **That the products save work.** On noisy streams, they rule out every candidate but the closest. They also rule out flat stretches for a shaped one, and crowds of equally distant stretches, which are timed at a length of 10,000. Streams with incidents are timed at a length of 2,000.
 - **That a batch gives the very same matches and incidents** as its readings would one at a time.
 
-The whole package is also compared with a plain search, which checks ties to within 1e-13 × √length, and from Python with exact arithmetic, at lengths up to 10,000. The streams have huge spikes, high levels, extreme scales, near ties and long runs. The plain search keeps its own incidents too, and some are accepted along the way.
+The whole package is also compared with a plain search, which checks ties to within 1e-13 × √length, and from Python with exact arithmetic, at lengths up to 10,000. The streams have huge spikes, high levels, extreme scales, near ties and long runs. The plain search keeps its own incidents too, and along the way some are accepted and the level is changed.
 
 One limit is checked at run time: `add` panics if the count of readings would pass 2^56. It would also panic if the search found no highest product to start from, which only a bug in the package could cause.

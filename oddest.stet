@@ -342,7 +342,8 @@ pub proof fn score_range(a: [F64], b: [F64]) {
 
 // Compares stretches of `length` readings, within the latest `history` readings. A stretch is
 // scored only if at least `warm_up` readings came before it. By default that's four lengths, or as
-// many as the history has room for. A stretch is alarming if it scores above `alarm_level`.
+// many as the history has room for. A stretch is alarming if it scores above `alarm_level`, which
+// can also be set later.
 export fn Profile.new(
   length: Int,
   history: Int,
