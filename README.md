@@ -103,33 +103,45 @@ Many incidents, or one long one, usually add a fifth to a half to the time. A st
 Memory is roughly 300 bytes for each reading of history. A list takes time in proportion to the history for each stretch in it.
 
 ## What's proved
-A stretch "could be" a precedent if it's in the history, ends before the new one starts and isn't set aside.
+A stretch's **candidates** are the stretches in the history that end before it starts and aren't set aside. Its **kind** is flat or shaped.
 
-- The precedent that's reported ends before its stretch starts, and was in the history when that stretch ended.
-- A score is exactly what the package's direct comparison gives for the readings at the match's two positions, however long the stream has run. It's never negative, infinite or over 2√length, where it's capped against rounding.
-- A shaped stretch is never matched with a flat one while a shaped one could be its precedent, nor a flat one with a shaped one while a flat one could be. If none of its own kind could be, the precedent is the latest stretch that could be.
+**Precedents**
+- The precedent is always a candidate. So it never overlaps its stretch, comes later, or shares a reading with an unaccepted incident.
+- It's of the stretch's own kind if any candidate is. Otherwise it's the latest candidate.
+- It's the closest candidate of that kind, and the latest if several are tied. **This one proof has a condition:** the running products, which rule candidates out, must have stayed within the code's own estimate of their rounding error. That's only tested. If they ever strayed, a closer candidate could be missed, so a score could be too high and raise a false alarm.
+
+**Scores**
+- A score is exactly what the package gets by comparing the stretch directly with its precedent, however long the stream has run. That this gives the true distance is only tested.
+- A score is never negative or over 2√length.
 - `is_flat` is true exactly when the stretch's readings are all equal. The score is exactly 0 if the stretch and its precedent are both flat, and exactly √length if just one is.
-- `add` returns a match exactly when the warm-up is over. `add_all` returns one for each stretch that ends in the batch and starts after the warm-up, in order. No stretch that started during the warm-up is ever returned or listed.
-- `matches` holds exactly what those calls returned, unchanged, for as long as each stretch is in the history. The lists are drawn from those matches.
-- Listed stretches never overlap. A stretch with a better score, or a later one with the same score, is only passed over if it overlaps one that's higher in the list, or if it isn't a repeat and the list is `most_repeated`. A list is only short if nothing more would fit.
-- Everything in `most_repeated` is shaped, scored below √length, and has a shaped precedent.
-- `stretch` returns the readings that were added at those positions, and none exactly when they aren't all in the history.
+
+**Readings**
+- `add` and `add_all` return one match for each new stretch that starts after the warm-up, in order. No earlier stretch gets a match or is listed.
 - A reading or a batch is refused exactly when it has a NaN or an infinity. Then nothing changes, and the failure gives the first such reading's position.
-- No stretch is given a precedent that shares a reading with an unaccepted incident.
-- A match gives an incident exactly when its score was above the level in force when it was scored. While its stretch is in the history, it lies within a listed incident that has that start. Incidents are listed oldest first and never overlap, and there are none with no level.
-- `set_alarm_level` succeeds exactly for the levels that `new` allows, and the level is then in force until another is set. It changes no match and no incident. A refused level changes nothing at all, and nor does the one that's already in force.
-- An incident starts with an alarming stretch and ends with one. Its peak is the highest-scoring of its matches, and the latest of equals, counting those that have left the history. It's open exactly while the next stretch would overlap it.
-- An incident is listed exactly as long as its end is in the history. Once it's closed, nothing about it changes but being accepted, and once it's accepted it stays so.
-- `accept` succeeds exactly for a listed incident's start, and changes no other incident and no match. `add` accepts the listed incidents exactly when no stretch could otherwise be the precedent.
+- `matches` holds just the matches that were returned, unchanged, for as long as their stretches are in the history.
+- `stretch` returns the readings that were added at those positions, and none exactly when they aren't all in the history.
 - The number of items that a profile stores is bounded by its history, and no index goes out of range.
 
-**One proof has a condition.** Among the stretches of its own kind that could be, the precedent is the latest that's tied for closest, *provided that the running products have stayed within their error estimate.* The proof takes the estimate's size from the code. If they strayed beyond it, a score could be too high, though it would still be the distance to the precedent that's reported.
+**The two lists**
+- `oddest` draws on all of `matches`. `most_repeated` draws only on the repeats, and each of those has a shaped precedent.
+- A list takes the best score first, and the latest of equal ones. It skips a stretch only if that overlaps one that's already listed, so listed stretches never overlap.
+- A list is only short if nothing more would fit.
+
+**Incidents and levels**
+- A match gives an incident exactly when its score was above the level in force when it was scored. That incident covers the stretch, and is listed while the stretch is in the history. With no level there are no incidents.
+- An incident starts with an alarming stretch and ends with one. Its peak is its highest-scoring match, and the latest of equals, even if that has left the history.
+- Incidents never overlap. They're listed oldest first, for exactly as long as their ends are in the history.
+- An incident is open exactly while the next stretch would overlap it. Once it's closed, nothing about it changes but being accepted. Once it's accepted, it stays so.
+- `accept` succeeds exactly for a listed incident's start, and changes no other incident and no match.
+- `add` accepts every listed incident if the new stretch would have no candidate, and otherwise accepts none. For `add_all`, that's only tested.
+- `set_alarm_level` allows the same levels as `new`, and a level stays in force until another is set. Setting one changes no match and no incident. A refused level changes nothing at all, and nor does the one that's already in force.
 
 ## What's only tested
 - **That the error estimate holds.** Every product is compared with a direct comparison after every reading, at lengths from 2 to 2,000. Single pairs are followed for a few readings at lengths of 30,000 and 1,000,000. The proof's own condition is also tried on a real search, at short lengths. Nothing checks the estimate at run time.
 - **That direct comparison is right,** when neither stretch is flat: that it gives the Euclidean distance within rounding, and never a NaN. The claims share that arithmetic, in internal/shape.stet, with the code. Its rounding grows with the length, and is tested to 1e-11 × √length at a length of 1,000,000.
-- **That the products save work.** On noisy streams, they rule out every candidate but the closest. They also rule out flat stretches for a shaped one, and crowds of equally distant stretches, which are timed at a length of 10,000. Streams with incidents are timed at a length of 2,000.
+- **That the products save work.** Nothing about speed is proved. On noisy streams, they rule out every candidate but the closest. They also rule out flat stretches for a shaped one, and crowds of equally distant stretches, which are timed at a length of 10,000. Streams with incidents are timed at a length of 2,000.
 - **That a batch gives the very same matches and incidents** as its readings would one at a time.
+- **Calls from other languages.** The proofs cover the Stet code. Of the wrappers around it, only Python's has tests.
 
 The whole package is also compared with a plain search, which checks ties to within 1e-13 × √length, and from Python with exact arithmetic, at lengths up to 10,000. The streams have huge spikes, high levels, extreme scales, near ties and long runs. The plain search keeps its own incidents too, and along the way some are accepted and the level is changed.
 
