@@ -1,0 +1,36 @@
+// Which matches the user is told to act on.
+
+import oddest { Match, Profile }
+
+fn alerts(matches: [Match]) -> List<Int> {
+  matches.filter(found => found.incident == found.start).map(found => found.start)
+}
+
+// A sawtooth with a slight wobble at 21, and the same real fault at 23 and at 43.
+const readings: List<F64> = List.filled_by(60, i => match i {
+  21 => 1.5
+  23 | 43 => 9.0
+  else => F64(i % 5)
+})
+
+// The level is too low, so the wobble raises incident 18, which is open after 23 readings.
+fn started(count: Size) -> Profile {
+  var profile = Profile.new(4, 100, 8, 0.1)
+  _ = profile.add_all(readings[..count])
+  profile
+}
+
+fn spans(profile: Profile) -> List<(Int, Int, Bool)> {
+  profile.incidents().map(incident => (incident.start, incident.end, incident.is_accepted))
+}
+
+test "a fault just after a change of level is an alert, though it joins an accepted incident" {
+  var profile = started(23)
+  profile.accept(18)
+  profile.set_alarm_level(1.0)
+  later = profile.add_all(readings[23..])
+  expect alerts(profile.matches()) == [18, 21]
+  expect later[0].start == 20 and later[0].score.to_fixed(4) == "0.9557"
+  expect later[1].score.to_fixed(4) == "1.9045" and later[1].incident == 18
+  expect spans(profile) == [(18, 26, true)]
+}
