@@ -30,9 +30,11 @@ pub data Match {
   score: F64,
   // Whether all of the stretch's readings are equal.
   is_flat: Bool,
-  // The start of the stretch's incident, or none if it isn't alarming. It equals `start` just once
-  // for each incident, which is the time to send an alert.
+  // The start of the stretch's incident, or none if it isn't alarming.
   incident: Int? = none,
+  // Whether it's time to tell someone. That's when the stretch starts an incident, or is the first
+  // alarming one since the level changed.
+  is_alert: Bool = false,
 }
 
 // A run of alarming stretches, each of which overlaps the one before.
@@ -96,6 +98,8 @@ pub type Profile {
   pub readonly past_incidents: ProofOnly<List<List<Incident>>> = proof_only([]),
   // The level that was in force at each reading. It's only for claims too.
   pub readonly past_levels: ProofOnly<List<F64?>> = proof_only([]),
+  // How many readings had been added when the level last changed. It's only for claims too.
+  pub readonly level_since: ProofOnly<Int> = proof_only(0),
   // Whether the products' error estimate has held after every reading. It's only for claims too.
   // That it's always true is tested, and not proved.
   pub readonly estimate_has_held: ProofOnly<Bool> = proof_only(true),
@@ -112,6 +116,7 @@ pub type Profile {
   claim @raised.next > @warm_up or @raised.listed.is_empty()
   claim @past_incidents.size == @count
   claim @past_levels.size == @count
+  claim @level_since <= @count
 
   // There's a match for each stretch in the history that started after the warm-up, and no other.
   claim @scored.items().size == max(0, @count - @length + 1 - @first_scored())
@@ -143,6 +148,11 @@ pub type Profile {
       or any incident in @raised.listed { belongs_to(found, incident, @length) }
   }
 
+  // No alarm at the level in force has gone unheard, whatever was open or accepted before.
+  claim if @has_alarmed_before(@count) {
+    any found in @raised.alarms { found.is_alert and @level_since - @length < found.start }
+  }
+
   claim every method {
     are_carried_over((old self).raised.listed, @raised.listed, @count - @history)
   }
@@ -169,6 +179,17 @@ pub spec fn Profile.incidents_at(self, found: Match) -> [Incident] {
 // The level that was in force when a match was scored.
 pub spec fn Profile.level_at(self, found: Match) -> F64? {
   try @past_levels.get(found.start + @length - 1)
+}
+
+// A stretch that starts before this position has been alarming since the level last changed.
+pub spec fn Profile.has_alarmed_before(self, start: Int) -> Bool {
+  any found in @raised.alarms { @level_since - @length < found.start < start }
+}
+
+// A new match starts an incident, or is the first alarming one since the level changed.
+pub spec fn Profile.calls_for_alert(self, found: Match) -> Bool {
+  found.incident == found.start
+    or (is_alarming(found, @alarm_level) and not @has_alarmed_before(found.start))
 }
 
 // The stretch at this position shares a reading with an unaccepted incident.
@@ -395,7 +416,14 @@ export fn Profile.set_alarm_level(edit self, level: F64) fails BadSetting {
   claim succeeds == (0.0 <= level < 2.0 * F64(@length).sqrt())
   claim if fails { fails :alarm_level_out_of_range } else { @alarm_level == level }
   claim if fails or old @alarm_level == level { identical(self, old self) }
-  claim identical(self, Profile { ..old self, alarm_level: @alarm_level, raised: @raised })
+  claim if succeeds and old @alarm_level != level { @level_since == @count }
+  claim identical(self, Profile {
+    ..old self,
+    alarm_level: @alarm_level,
+    level_since: @level_since,
+    raised: @raised,
+  })
+
   claim identical(@raised.alarms, old @raised.alarms)
 
   // No answer is taken back, no fault is forgotten, and nothing has to be accepted again.
@@ -406,6 +434,7 @@ export fn Profile.set_alarm_level(edit self, level: F64) fails BadSetting {
   if @alarm_level == level { return }
 
   @alarm_level = level
+  @level_since = proof_only(@count)
   @raised.set_level(level)
 }
 
@@ -425,6 +454,7 @@ export fn Profile.add(edit self, reading: F64) -> Match? fails NotFinite {
     (found.incident is not none) == is_alarming(found, @alarm_level)
   }
 
+  claim if succeeds and result is some(found) { found.is_alert == @calls_for_alert(found) }
   claim if succeeds { (result is none) == (@count - @length < @warm_up) }
   claim if succeeds and result is some(found) {
     found.start == @count - @length and has_fair_precedent(found, @length, @history)
@@ -559,6 +589,10 @@ export fn Profile.add_all(edit self, readings: [F64]) -> List<Match> fails NotFi
     every found in result {
       (found.incident is not none) == is_alarming(found, @alarm_level)
     }
+  }
+
+  claim if succeeds {
+    every found in result { found.is_alert == @calls_for_alert(found) }
   }
 
   claim if succeeds {
@@ -718,4 +752,5 @@ spec fn has_same_settings(a: Profile, b: Profile) -> Bool {
     and a.history == b.history
     and a.warm_up == b.warm_up
     and identical(a.alarm_level, b.alarm_level)
+    and a.level_since == b.level_since
 }

@@ -115,11 +115,17 @@ pub fn Incidents.leave_a_candidate(edit self) {
 
 // Takes the next stretch's match, and returns it with its incident, if it's alarming.
 pub fn Incidents.record(edit self, take found: Match) -> Match {
-  require found.start == @next, found.incident is none, @next <= Int.max_value() - @length
+  require found.start == @next, @next <= Int.max_value() - @length
+  require found.incident is none, not found.is_alert
 
   claim @length == old @length and @history == old @history and identical(@level, old @level)
   claim @next == old @next + 1
-  claim identical(result, Match { ..old found, incident: result.incident })
+  claim identical(result, Match {
+    ..old found,
+    incident: result.incident,
+    is_alert: result.is_alert,
+  })
+
   claim (result.incident is not none) == is_alarming(result, @level)
   claim identical(
     @alarms,
@@ -149,6 +155,7 @@ pub fn Incidents.record(edit self, take found: Match) -> Match {
       if found.score >= latest.peak.score { latest.peak = found }
     } else {
       found.incident = found.start
+      found.is_alert = true
       @listed.push(Incident {
         start: found.start,
         end,

@@ -3,7 +3,7 @@
 import oddest { Match, Profile }
 
 fn alerts(matches: [Match]) -> List<Int> {
-  matches.filter(found => found.incident == found.start).map(found => found.start)
+  matches.filter(found => found.is_alert).map(found => found.start)
 }
 
 // A sawtooth with a slight wobble at 21, and the same real fault at 23 and at 43.

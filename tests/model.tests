@@ -85,12 +85,14 @@ pub fn check_scores(
 
   var profile = Profile.new(length, history, length, level), shapes = Map<Int, List<F64>>()
   var record = Record { length, history }, in_force = level
+  var last_change = -1, last_alarm = -1
   for position, reading in readings {
     for (when, wanted) in levels {
       if when != position { continue }
       before = (profile.matches(), profile.incidents())
       if wanted >= 0.0 and wanted / 2.0 < F64(length).sqrt() {
         profile.set_alarm_level(wanted)
+        if in_force != wanted { last_change = position }
         in_force = wanted
       } else {
         expect profile.set_alarm_level(wanted) fails :alarm_level_out_of_range
@@ -140,6 +142,9 @@ pub fn check_scores(
     is_alarming = in_force is some(limit) and found.score > limit
     incident = if is_alarming { some(record.raise(found)) } else { none }
     expect found.incident == incident
+    expect found.is_alert == (incident == start or (is_alarming and last_alarm < last_change))
+    if is_alarming { last_alarm = position }
+
     listed = record.listed()
     expect profile.incidents() == listed
 
