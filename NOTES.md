@@ -1,7 +1,7 @@
 # Notes
 
 ## Open questions about the spec
-- How should you hear of an alarm when the level changes while an incident is open? You asked that the first alarming stretch after a change start a new incident. If that stretch overlaps the open incident, the two incidents would overlap, which rule 13 forbids. So in just that case it joins the open one, even an accepted one, and there's no new alert. A new incident there would mean letting incidents overlap, or cutting the old one short of its own stretches. A separate mark on the match would give the alert and keep the rule.
+None.
 
 ## Rules that must always hold
 1. A stretch is never matched with one that overlaps it or comes later.
@@ -20,6 +20,7 @@
 14. An incident's peak is its highest-scoring match, and the latest if several are equal. Once an incident is closed, nothing about it changes but being accepted.
 15. An incident is only accepted by the user, or when a stretch would have no candidate of either kind, which accepts every listed one. It then stays accepted.
 16. Setting a level changes no match that has been returned, and a refused level changes nothing at all.
+17. A match is an alert exactly when its stretch starts an incident, or is the first alarming one since the level changed. A refused level, or the one in force, is no change. Changing it and changing back is one.
 
 ## Other rules
 - In both lists, stretches with equal scores are taken latest first.

@@ -21,13 +21,13 @@ fn main() {
 }
 ```
 
-demo/main.stet watches a press, and raises an incident for each of its three bad strokes. Build and run it with `stet build demo/main.stet -o tmp/demo && tmp/demo`.
+demo/main.stet watches a press, and raises an alert for each of its three bad strokes. Build and run it with `stet build demo/main.stet -o tmp/demo && tmp/demo`.
 
 | Call | What it does |
 |-|-|
 | `Profile.new(length, history, warm_up, alarm_level)` | Makes a profile. `length` is at least 2, and `history` is at least twice that. `warm_up` and `alarm_level` are optional. |
 | `set_alarm_level(level)` | Sets the level from the next reading on, whether or not there was one. It fails as `new` does, and changes nothing, if the level is out of range. |
-| `add(reading)` | Returns a `Match { start, precedent, score, is_flat, incident }` for the stretch that ends with this reading, or none during the warm-up. It fails on a NaN or an infinity. |
+| `add(reading)` | Returns a `Match { start, precedent, score, is_flat, incident, is_alert }` for the stretch that ends with this reading, or none during the warm-up. It fails on a NaN or an infinity. |
 | `add_all(readings)` | Adds a batch and returns its matches, or fails and adds nothing. |
 | `incidents()` | Lists each `Incident { start, end, peak, is_open, is_accepted }` whose end is in the history, oldest first. |
 | `accept(start)` | Says that a listed incident is no fault. It fails with `NoSuchIncident`, and changes nothing, if none starts there. |
@@ -60,8 +60,8 @@ fn main() {
   for position in 0..60 {
     // A sawtooth, with the same fault twice.
     reading = if position == 21 or position == 41 { 9 } else { position % 5 }
-    if profile.add(F64(reading)) is some(found) and found.incident == found.start {
-      Console.print("incident at {found.start}")
+    if profile.add(F64(reading)) is some(found) and found.is_alert {
+      Console.print("alert at {found.start}")
     }
   }
 }
@@ -69,8 +69,10 @@ fn main() {
 
 - **The alarm level** is a score, at least 0 and below 2√length. A stretch is **alarming** if it scores above the level that's in force when it's scored. Exactly equal isn't.
 - **An incident** runs from the first reading of its alarming stretches to the last. An alarming stretch joins the latest incident if they overlap, and otherwise starts a new one. Its match's `incident` is that incident's start, and any other match's is none. The **peak** is the highest-scoring of its alarming matches, and the latest if several are equal. An incident is **open** while a stretch that's yet to be scored could join it. It keeps its start and its peak after they've left the history.
+- **An alert** is a match whose `is_alert` is true, and it's the time to tell someone. A match is one exactly when its stretch starts an incident, or is the first alarming stretch since the level changed.
 - **A stretch is set aside** while it shares any reading with an unaccepted incident, even if it wasn't alarming. It can't be a precedent, though it can be in either list. If every shaped stretch is set aside, a shaped one takes the latest flat one that remains, and scores exactly √length.
 - **Accept** a new product or a planned stop. From the next reading on, that incident sets nothing aside. It stays listed and accepted, even if more stretches join it, and no match changes. Accepting twice is harmless.
+- **Accept a false alarm only once it has closed,** when its `is_open` is false. Whatever joins an accepted incident becomes normal, so if a real fault joined it, you wouldn't hear of that fault's repeats.
 - **A change that fills the history becomes normal.** If a stretch would have nothing left to be matched with, every listed incident is first accepted, whether or not the machine is healthy. So act on the first alert, or watch `is_accepted`. Faults that keep coming less than about three lengths apart can fill the history too, and a single bad reading can fill one of under five lengths. Make the history much longer than any fault that you want to keep hearing about.
 
 **To choose a level,** start a profile with none, and feed it a healthy run. Make that long enough to show all that the machine normally does, and take its highest score. Then call `set_alarm_level` and carry on. You don't need a second profile. Set the level well above that score, and below the score of any fault that you have a record of. If ordinary cycles score about 0.16 and a bad one 4.46, then 1 will do. Keep it below √length to hear about a stop, or about movement in an idle stream, since those score exactly that. Even an exact cycle needs a level a little over 0, to allow for rounding. A fault during the warm-up, or before there's a level, raises no incident, so it counts as normal.
@@ -86,14 +88,14 @@ fn main() {
 
   profile.set_alarm_level(highest + 1.0)
   for found in profile.add_all(readings[30..]) {
-    if found.incident == found.start { Console.print("incident at {found.start}") }
+    if found.is_alert { Console.print("alert at {found.start}") }
   }
 }
 ```
 
 **If the level proves too low or too high,** set another. It can't be taken away, and setting the same one changes nothing.
-- **Nothing earlier is judged again.** The new level starts with the stretch that ends with the next reading. Listed incidents stay listed, accepted or not as they were. The unaccepted ones go on setting stretches aside, even if their peaks are below the new level, so accept any that were false alarms. A fault that the old level missed is still a precedent, so a lower level won't report its repeats while it's in the history.
-- **The next alarming stretch starts a new incident, unless it overlaps an open one.** Incidents never overlap, so it then joins that one, even if it's accepted, and its `incident` isn't its own `start`. To hear of it anyway, also alert on the first match that gives any incident after you change the level.
+- **Nothing earlier is judged again.** The new level starts with the stretch that ends with the next reading. Listed incidents stay listed, accepted or not as they were. The unaccepted ones go on setting stretches aside, even if their peaks are below the new level, so accept any that were false alarms, once they have closed. A fault that the old level missed is still a precedent, so a lower level won't report its repeats while it's in the history.
+- **The next alarming stretch is an alert.** It starts a new incident, unless it overlaps an open one. Incidents never overlap, so it then joins that one, even if it's accepted, and its `incident` isn't its own `start`. A refused level, or the one in force, is no change. Changing the level and changing it back is one.
 
 ## Cost
 A reading takes time in proportion to the history, since running dot products rule out nearly every candidate and only the rest are compared directly. With a length of 100 and a history of 10,000, that was about 10 µs on one core of a Xeon server. Idle spells, and new shapes that are far from everything earlier, cost about the same. The worst case is history × length, for a stream whose stretches are all nearly but not exactly one shape, such as a ramp with very slight jitter, or a very slow wave with no noise. At the same sizes that took about 300 µs. bench/main.stet times both.
@@ -129,6 +131,7 @@ A stretch's **candidates** are the stretches in the history that end before it s
 
 **Incidents and levels**
 - A match gives an incident exactly when its score was above the level in force when it was scored. That incident covers the stretch, and is listed while the stretch is in the history. With no level there are no incidents.
+- A match is an alert exactly when its stretch starts an incident, or is the first alarming one since the level changed. So if anything has been alarming since then, there has been an alert since then.
 - An incident starts with an alarming stretch and ends with one. Its peak is its highest-scoring match, and the latest of equals, even if that has left the history.
 - Incidents never overlap. They're listed oldest first, for exactly as long as their ends are in the history.
 - An incident is open exactly while the next stretch would overlap it. Once it's closed, nothing about it changes but being accepted. Once it's accepted, it stays so.
@@ -143,6 +146,6 @@ A stretch's **candidates** are the stretches in the history that end before it s
 - **That a batch gives the very same matches and incidents** as its readings would one at a time.
 - **Calls from other languages.** The proofs cover the Stet code. Of the wrappers around it, only Python's has tests.
 
-The whole package is also compared with a plain search, which checks ties to within 1e-13 × √length, and from Python with exact arithmetic, at lengths up to 10,000. The streams have huge spikes, high levels, extreme scales, near ties and long runs. The plain search keeps its own incidents too, and along the way some are accepted and the level is changed.
+The whole package is also compared with a plain search, which checks ties to within 1e-13 × √length, and from Python with exact arithmetic, at lengths up to 10,000. The streams have huge spikes, high levels, extreme scales, near ties and long runs. The plain search keeps its own incidents and alerts too, and along the way some are accepted and the level is changed.
 
 One limit is checked at run time: `add` panics if the count of readings would pass 2^56. It would also panic if the search found no highest product to start from, which only a bug in the package could cause.

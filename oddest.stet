@@ -117,6 +117,7 @@ pub type Profile {
   claim @past_incidents.size == @count
   claim @past_levels.size == @count
   claim @level_since <= @count
+  claim @raised.has_alarmed == @has_alarmed_before(@count)
 
   // There's a match for each stretch in the history that started after the warm-up, and no other.
   claim @scored.items().size == max(0, @count - @length + 1 - @first_scored())
@@ -411,7 +412,8 @@ fn check_level(level: F64, length: Int) fails BadSetting {
 
 // Sets the alarm level from the next reading on, whether or not there was one. It allows the same
 // levels as `new`. Nothing earlier is judged again, so every match and incident stays as it is.
-// Incidents never overlap, so an alarming stretch that overlaps an open one still joins it.
+// Incidents never overlap, so an alarming stretch that overlaps an open one still joins it. The
+// first alarming stretch after a change is an alert either way.
 export fn Profile.set_alarm_level(edit self, level: F64) fails BadSetting {
   claim succeeds == (0.0 <= level < 2.0 * F64(@length).sqrt())
   claim if fails { fails :alarm_level_out_of_range } else { @alarm_level == level }

@@ -47,7 +47,7 @@ fn main() {
     reading = level + force * pressure(position / stroke_length, phase) + 0.3 * rng.normal()
 
     found = profile.add(reading) else continue
-    if found.incident == found.start { Console.print("Reading {position} raises an incident.") }
+    if found.is_alert { Console.print("Reading {position} raises an alert.") }
   }
 
   print_list("Peaks of the incidents:", profile, profile.incidents().map(incident => incident.peak))

@@ -6,6 +6,8 @@ pub type Incidents {
   pub readonly length: Int,
   pub readonly history: Int,
   pub readonly level: F64?,
+  // Whether any stretch has been alarming since the level last changed.
+  pub readonly has_alarmed: Bool = false,
   // The position of the next stretch to be scored.
   pub readonly next: Int,
   // The incidents that end in the history, oldest first.
@@ -56,7 +58,10 @@ pub fn Incidents.new(length: Int, history: Int, warm_up: Int, level: F64?) -> In
   Incidents { length, history, level, next: warm_up }
 }
 
-pub fn Incidents.set_level(edit self, level: F64) { @level = level }
+pub fn Incidents.set_level(edit self, level: F64) {
+  @level = level
+  @has_alarmed = false
+}
 
 pub fn Incidents.accept(edit self, start: Int) fails NoSuchIncident {
   claim succeeds == any incident in old @listed { incident.start == start }
@@ -113,7 +118,7 @@ pub fn Incidents.leave_a_candidate(edit self) {
   @aside = List.filled(@aside.size, false)
 }
 
-// Takes the next stretch's match, and returns it with its incident, if it's alarming.
+// Takes the next stretch's match, and returns it with its incident and its alert, if it has them.
 pub fn Incidents.record(edit self, take found: Match) -> Match {
   require found.start == @next, @next <= Int.max_value() - @length
   require found.incident is none, not found.is_alert
@@ -127,6 +132,9 @@ pub fn Incidents.record(edit self, take found: Match) -> Match {
   })
 
   claim (result.incident is not none) == is_alarming(result, @level)
+  claim result.is_alert
+    == (result.incident == result.start or (result.incident is not none and not old @has_alarmed))
+  claim @has_alarmed == (old @has_alarmed or result.incident is not none)
   claim identical(
     @alarms,
     if result.incident is none { old @alarms } else { old @alarms + [result] },
@@ -151,6 +159,7 @@ pub fn Incidents.record(edit self, take found: Match) -> Match {
   if @level is some(level) and found.score > level {
     if edit @listed.last() is some(latest) and latest.is_open {
       found.incident = latest.start
+      found.is_alert = not @has_alarmed
       latest.end = end
       if found.score >= latest.peak.score { latest.peak = found }
     } else {
@@ -165,6 +174,7 @@ pub fn Incidents.record(edit self, take found: Match) -> Match {
       })
     }
 
+    @has_alarmed = true
     @alarms = proof_only(@alarms + [found])
   } else if edit @listed.last() is some(latest) {
     latest.is_open = found.start < latest.end

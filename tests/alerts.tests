@@ -34,3 +34,29 @@ test "a fault just after a change of level is an alert, though it joins an accep
   expect later[1].score.to_fixed(4) == "1.9045" and later[1].incident == 18
   expect spans(profile) == [(18, 26, true)]
 }
+
+test "a change of level gives an extra alert only if the next alarm joins an incident" {
+  (count, expected) = each((23, [18, 21, 41][..]), (35, [18, 41][..]))
+  var profile = started(count)
+  profile.set_alarm_level(1.0)
+  _ = profile.add_all(readings[count..])
+  expect alerts(profile.matches()) == expected
+  expect spans(profile) == [(18, 26, false), (41, 46, false)]
+}
+
+test "a refused level, or the one in force, is no change" {
+  var profile = started(23)
+  profile.set_alarm_level(0.1)
+  expect profile.set_alarm_level(4.0) fails :alarm_level_out_of_range
+  _ = profile.add_all(readings[23..])
+  expect alerts(profile.matches()) == [18, 40]
+  expect profile.matches() == started(60).matches()
+}
+
+test "changing the level and changing it back is a change" {
+  var profile = started(23)
+  profile.set_alarm_level(1.0)
+  profile.set_alarm_level(0.1)
+  _ = profile.add_all(readings[23..])
+  expect alerts(profile.matches()) == [18, 20, 40]
+}

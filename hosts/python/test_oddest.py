@@ -86,7 +86,7 @@ class Incidents(unittest.TestCase):
 
     def test_a_fault_is_reported_every_time(self):
         with Profile(4, 100, 8, alarm_level=1) as profile:
-            alerts = [m for m in profile.add_all(self.READINGS) if m.incident == m.start]
+            alerts = [m for m in profile.add_all(self.READINGS) if m.is_alert]
             self.assertEqual([(m.start, m.precedent) for m in alerts], [(18, 11), (38, 31)])
             self.assertEqual(
                 [(i.start, i.end, i.peak, i.is_open, i.is_accepted) for i in profile.incidents()],
@@ -113,6 +113,15 @@ class Incidents(unittest.TestCase):
             matches += profile.add_all(self.READINGS[20:])
             self.assertEqual(matches, fixed.add_all(self.READINGS))
             self.assertEqual([(i.start, i.end) for i in profile.incidents()], [(18, 23), (38, 43)])
+
+    def test_the_first_alarm_after_a_change_of_level_is_an_alert(self):
+        readings = [{21: 1.5, 23: 9, 43: 9}.get(i, i % 5) for i in range(60)]
+        with Profile(4, 100, 8, 0.1) as profile:
+            matches = profile.add_all(readings[:23])
+            profile.set_alarm_level(1)
+            matches += profile.add_all(readings[23:])
+        alerts = [(m.start, m.incident) for m in matches if m.is_alert]
+        self.assertEqual(alerts, [(18, 18), (21, 18), (41, 41)])
 
 
 class Speed(unittest.TestCase):
