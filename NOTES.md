@@ -1,7 +1,7 @@
 # Notes
 
 ## Open questions about the spec
-None.
+- Is README.md's advice on false alerts as you want it? Checked on other cycles, it needed three additions. A history of two cycles plus five lengths covers a brief fault, and a longer one needs its own span added. On some cycles, such as a long sawtooth, the alerts never stop by themselves. And a false incident may not close until it fills the history, so for that README.md advises a new profile.
 
 ## Rules that must always hold
 1. A stretch is never matched with one that overlaps it or comes later.

@@ -44,7 +44,7 @@ Other languages get the same calls. For Python, `stet build --lib python oddest.
 - **A stretch is flat** if all of its readings are equal, and otherwise it's **shaped**. Two flat stretches are 0 apart, and a flat one is √length from any other. Any movement at all is a shape, so if an idle sensor jitters, replace its readings with a constant.
 - **The precedent** is the closest stretch of the same kind, flat or shaped, among those in the history that end before this one starts and aren't set aside. So an idle spell doesn't cap the scores. Only if there's none of the same kind is it the latest of the other kind, with a score of exactly √length.
 - **Ties go to the latest.** Every stretch of the same kind whose distance is within 1e-9 × √length of the smallest is tied for closest. So a score can be that much over the smallest distance.
-- **The warm-up** is how many readings must come before a stretch for it to be scored, from `length` to `history - length`. The default is four lengths, or as many as fit. Make it at least one whole cycle plus a length, or parts of the first cycle will look new.
+- **The warm-up** is how many readings must come before a stretch for it to be scored, from `length` to `history - length`. The default is four lengths, or as many as fit. That may be too short. Make it at least one whole cycle plus a length, or parts of the first cycle will look new, and with an alarm level [so can every later one](#false-alerts-in-every-cycle).
 - **With no alarm level, a fault is only new once.** If it happens again within the history, the first time is its precedent.
 - **`oddest` is a ranking.** If nothing odd has happened, it still lists the least ordinary stretches, so look at their scores.
 - **A repeat** is a shaped stretch whose score is below √length. Exactly √length isn't one. `most_repeated` lists nothing else, so it may be short or empty.
@@ -96,6 +96,16 @@ fn main() {
 **If the level proves too low or too high,** set another. It can't be taken away, and setting the same one changes nothing.
 - **Nothing earlier is judged again.** The new level starts with the stretch that ends with the next reading. Listed incidents stay listed, accepted or not as they were. The unaccepted ones go on setting stretches aside, even if their peaks are below the new level, so accept any that were false alarms, once they have closed. A fault that the old level missed is still a precedent, so a lower level won't report its repeats while it's in the history.
 - **The next alarming stretch is an alert.** It starts a new incident, unless it overlaps an open one. Incidents never overlap, so it then joins that one, even if it's accepted, and its `incident` isn't its own `start`. A refused level, or the one in force, is no change. Changing the level and changing it back is one.
+
+### False alerts in every cycle
+If incidents set aside every healthy copy of one part of the cycle, that part is alarming the next time around. Its incident sets that copy aside too, so a healthy machine goes on alarming, cycle after cycle. The readings can't tell this from a recurring fault, and a real fault that joins one of these incidents gets no alert of its own. So with a level:
+- **The warm-up needs a cycle plus a length.** The default of four lengths is too short for any cycle of over three. A cycle here is however many readings the machine takes to show all that it normally does.
+- **The history needs two cycles plus five lengths.** That's enough to get over one bad reading. For a longer fault, or a run of them, add the time from its first bad reading to its last.
+- **A fault in every cycle, for about a whole history, leaves alerts that outlast its repair.** The incidents usually grow until they fill the history and are all accepted, so the alerts stop in the end even if it's never repaired. Either way, they don't show whether a repair worked.
+
+**To end the false ones,** first make sure by other means that the machine is healthy. Don't wait for them to stop, since on some cycles, such as a long sawtooth, they never do.
+1. Accept each false incident once it has closed, until a whole cycle passes with no alarming stretch. The first is often enough, but a cycle can have several. Leave the real faults unaccepted.
+2. If an incident stays open for over a cycle plus two lengths, start a new profile, with the warm-up and history above. That happens when the alarms have run together, as they soon do if a cycle is only a few lengths. Such an incident may hold the real fault too, which accepting would make normal.
 
 ## Cost
 A reading takes time in proportion to the history, since running dot products rule out nearly every candidate and only the rest are compared directly. With a length of 100 and a history of 10,000, that was about 10 µs on one core of a Xeon server. Idle spells, and new shapes that are far from everything earlier, cost about the same. The worst case is history × length, for a stream whose stretches are all nearly but not exactly one shape, such as a ramp with very slight jitter, or a very slow wave with no noise. At the same sizes that took about 300 µs. bench/main.stet times both.
