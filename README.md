@@ -41,7 +41,7 @@ Other languages get the same calls. For Python, `stet build --lib python oddest.
 ## Reading the answers
 - **Positions** count readings from 0, from the start of the stream.
 - **A score** is the Euclidean distance once both stretches have mean 0 and standard deviation 1. It runs from 0 to 2√length.
-- **A stretch is flat** if all of its readings are equal, and otherwise it's **shaped**. Two flat stretches are 0 apart, and a flat one is √length from any other. Any movement at all is a shape, so if an idle sensor jitters, replace its readings with a constant.
+- **A stretch is flat** if all of its readings are equal, and otherwise it's **shaped**. Two flat stretches are 0 apart, and a flat one is √length from any other. Any movement at all is a shape, so if an idle sensor jitters, replace its readings with a constant. That makes each rest flat, so to hear about a stop, the length must then exceed the longest normal run of equal readings.
 - **The precedent** is the closest stretch of the same kind, flat or shaped, among those in the history that end before this one starts and aren't set aside. So an idle spell doesn't cap the scores. Only if there's none of the same kind is it the latest of the other kind, with a score of exactly √length.
 - **Ties go to the latest.** Every stretch of the same kind whose distance is within 1e-9 × √length of the smallest is tied for closest. So a score can be that much over the smallest distance.
 - **The warm-up** is how many readings must come before a stretch for it to be scored, from `length` to `history - length`. The default is four lengths, or as many as fit. That may be too short. Make it at least one whole cycle plus a length, or parts of the first cycle will look new, and with an alarm level [so can every later one](#false-alerts-in-every-cycle).
@@ -75,7 +75,7 @@ fn main() {
 - **Accept a false alarm only once it has closed,** when its `is_open` is false. Whatever joins an accepted incident becomes normal, so if a real fault joined it, you wouldn't hear of that fault's repeats.
 - **A change that fills the history becomes normal.** If a stretch would have nothing left to be matched with, every listed incident is first accepted, whether or not the machine is healthy. So act on the first alert, or watch `is_accepted`. Faults that keep coming less than about three lengths apart can fill the history too, and a single bad reading can fill one of under five lengths. Make the history much longer than any fault that you want to keep hearing about.
 
-**To choose a level,** start a profile with none, and feed it a healthy run. Make that long enough to show all that the machine normally does, and take its highest score. Then call `set_alarm_level` and carry on. You don't need a second profile. Set the level well above that score, and below the score of any fault that you have a record of. If ordinary cycles score about 0.16 and a bad one 4.46, then 1 will do. Keep it below √length to hear about a stop, or about movement in an idle stream, since those score exactly that. Even an exact cycle needs a level a little over 0, to allow for rounding. A fault during the warm-up, or before there's a level, raises no incident, so it counts as normal.
+**To choose a level,** start a profile with none, and feed it a healthy run. Make that long enough to show all that the machine normally does, and take its highest score. Then call `set_alarm_level` and carry on. You don't need a second profile. Set the level well above that score, and below the score of any fault that you have a record of. If ordinary cycles score about 0.16 and a bad one 4.46, then 1 will do. Even an exact cycle needs a level a little over 0, to allow for rounding. A fault during the warm-up, or before there's a level, raises no incident, so it counts as normal.
 
 ```stet
 import lab/oddest { Profile }
@@ -92,6 +92,8 @@ fn main() {
   }
 }
 ```
+
+**To hear about a stop,** keep the level below √length, and make the length exceed the longest normal run of equal readings. A stop scores √length only if no candidate is flat. A stretch can't tell it from a rest that's as long, so once a flat stretch is a candidate, from a normal rest or an accepted stop, its flat stretches score 0 and no level reports them. Movement in an idle stream likewise scores √length if no candidate is shaped.
 
 **If the level proves too low or too high,** set another. It can't be taken away, and setting the same one changes nothing.
 - **Nothing earlier is judged again.** The new level starts with the stretch that ends with the next reading. Listed incidents stay listed, accepted or not as they were. The unaccepted ones go on setting stretches aside, even if their peaks are below the new level, so accept any that were false alarms, once they have closed. A fault that the old level missed is still a precedent, so a lower level won't report its repeats while it's in the history.

@@ -134,3 +134,24 @@ test "the advised steps end false alerts, whatever set them off" (
 
   expect run(edit profile, cycle, 3 * round).all(found => found.incident is none)
 }
+
+// A machine that rests for `rest` readings in each cycle of 20, and stops there at 200.
+fn stopped(length: Int, rest: Int) -> List<Match> {
+  var profile = Profile.new(length, 400, 44, 0.01)
+  profile.add_all(List.filled_by(400, i => if i < 200 {
+    F64(max(0, i % 20 + 1 - rest))
+  } else {
+    0.0
+  }))
+}
+
+test "a stop is an alert only if the length is over the longest normal rest" {
+  expect alerts(stopped(12, rest: 11)) == [200]
+
+  length = each(2..=20)
+  rest = each(2, 11, 19)
+  matches = stopped(length, rest)
+  expect alerts(matches).size == Int(length > rest)
+  expect matches.first_where(found => found.start == 200)?.score
+    == if length > rest { F64(length).sqrt() } else { 0.0 }
+}
