@@ -164,6 +164,15 @@ class Speed(unittest.TestCase):
             with self.subTest(name):
                 self.assertLess(self.seconds(reading, length, history, level=1e-6), 20 * usual)
 
+    def test_a_clean_hum_costs_about_as_much_as_a_noisy_one(self):
+        rng = random.Random(4)
+
+        def hum(noise):
+            return lambda i: round(30_000 * math.sin(math.tau * i / 20) + rng.gauss(0, noise))
+
+        usual = self.seconds(hum(300), 2_000, 30_000)
+        self.assertLess(self.seconds(hum(1), 2_000, 30_000), 3 * usual)
+
 
 class Failures(unittest.TestCase):
     def test_a_bad_setting(self):
