@@ -25,6 +25,31 @@ test "on an ordinary stream, the products rule out every candidate but the close
   }
 }
 
+// How many candidates have to be compared directly, only to find that they don't beat `best`.
+fn Search.count_losers(self, best: Candidate) -> Int {
+  var total = 0, end = @stretches.newest() - @stretches.length + 1
+  while @contender_before(end, best.distance - tie) is some(index) and best.distance > tie {
+    total += Int(index != best.index)
+    end = index
+  }
+
+  total
+}
+
+test "however clean a cycle is, the products leave few of its repeats to compare" {
+  set_time_limit(120s)
+  period = each(2, 7, 20)
+  noise = F64(10).powi(-each(1..=16))
+  var search = Search.new(100, 1000), losers = 0
+  for position, jitter in signals.generate(:noise, 1500, 8) {
+    search.push(F64(position % period) + noise * jitter)
+    if position >= 1000 { losers += search.count_losers(search.nearest()) }
+  }
+
+  // Comparing 20 stretches for each reading would cost about as much as the products do.
+  expect losers < 20 * 500
+}
+
 test "the products pass over flat stretches, even when the closest shape is farther than they are" {
   var search = Search.new(16, 1000)
   for position in 0..816 {
