@@ -9,7 +9,7 @@
 // What's stored is the pair's likeness, 1 - distance^2 / 2. That's the dot product itself, or 1 if
 // both are flat. If just one is flat, it's `mixed_likeness` instead.
 
-import ./recent { Recent }
+import ./recent { Recent, are_in_step }
 import ./shape { Stretch }
 import ./stretches { Stretches }
 
@@ -97,10 +97,6 @@ pub spec fn Products.are_sound(self, stretches: Stretches) -> Bool {
       @reaches(index, likeness_at(stretches.distance_to(index)) - @tolerance())
     }
   }
-}
-
-spec fn are_in_step(a: Recent<F64>, b: Recent<F64>) -> Bool {
-  a.capacity == b.capacity and a.items().size == b.items().size
 }
 
 // The capacity is the number of stretches in a full history.

@@ -30,3 +30,7 @@ pub spec fn latest<T: Exact>(items: [T], count: Int) -> [T] {
 
   items[max(0, items.size - count)..]
 }
+
+pub spec fn are_in_step(a: Recent<F64>, b: Recent<F64>) -> Bool {
+  a.capacity == b.capacity and a.items().size == b.items().size
+}
