@@ -21,6 +21,7 @@
 15. An incident is only accepted by the user, or when a stretch would have no candidate of either kind, which accepts every listed one. It then stays accepted.
 16. Setting a level changes no match that has been returned, and a refused level changes nothing at all.
 17. A match is an alert exactly when its stretch starts an incident, or is the first alarming one since the level changed. A refused level, or the one in force, is no change. Changing it and changing back is one.
+18. No score or precedent changes for the sake of speed, however tiny or clean the readings.
 
 ## Other rules
 - In both lists, stretches with equal scores are taken latest first.
@@ -28,7 +29,8 @@
 - A listed stretch may overlap another listed stretch's precedent.
 - Stretches from the warm-up can be precedents, though they have no scores of their own.
 - The position in a `NotFinite` failure counts from the start of the stream, even in a batch.
-- Streams that are mostly idle, or whose new shapes are far from everything earlier, must not fall to the worst-case time. Nor may many incidents, or one long one, bring it on. The owner allows one exception: a very slight fault in a stream with no noise may be slow. The tie isn't to be widened for it, and README.md has to tell users of that limit.
+- Streams that are mostly idle, or whose new shapes are far from everything earlier, must not fall to the worst-case time. Nor may many incidents, or one long one, bring it on. The owner allows one exception: a very slight fault in a stream with no noise may be slow. The tie isn't to be widened for it, and if it is slow, README.md has to tell users.
+- A healthy cycle from a clean sensor takes no more than about three times as long as a noisier one.
 - A bad alarm level is only reported if the other settings are good.
 - When a stretch has no candidate and the listed incidents are accepted, a new incident that this stretch then starts is unaccepted.
 - Setting the level that a profile already has changes nothing, and 0 and -0 are the same level.

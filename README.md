@@ -110,11 +110,15 @@ If incidents set aside every healthy copy of one part of the cycle, that part is
 2. If an incident stays open for over a cycle plus two lengths, start a new profile, with the warm-up and history above. That happens when the alarms have run together, as they soon do if a cycle is only a few lengths. Such an incident may hold the real fault too, which accepting would make normal.
 
 ## Cost
-A reading takes time in proportion to the history, since running dot products rule out nearly every candidate and only the rest are compared directly. With a length of 100 and a history of 10,000, that was about 10 µs on one core of a Xeon server. Idle spells, and new shapes that are far from everything earlier, cost about the same. The worst case is history × length, for a stream whose stretches are all nearly but not exactly one shape, such as a ramp with very slight jitter, or a very slow wave with no noise. At the same sizes that took about 300 µs. bench/main.stet times both.
+A reading takes time in proportion to the history, since running dot products rule out nearly every candidate and only the rest are compared directly. With a length of 100 and a history of 10,000, that was about 10 µs on one core of a Xeon server. Idle spells, and new shapes that are far from everything earlier, cost about the same. bench/main.stet times several kinds of stream.
 
-Many incidents, or one long one, usually add a fifth to a half to the time. A stop or a start, which leaves no stretch of the right kind, takes up to about four times as long. The exception is a fault that's very slight, with a score under about 0.002 at length 100 or 1 at length 10,000, in a stream that has no noise. Every earlier cycle is then nearly but not exactly the fault's shape. If those cycles' readings are identical, that takes up to about 12 times as long as usual. If they aren't, each is compared directly for as long as the fault lasts, which on a ramp is the worst case above.
+**A cycle can be as clean as you like.** When many candidates are nearly but not exactly as close as one another, the profile changes to finer products, which take up to about half as long again. That covers a hum from a good sensor, a ramp with very slight jitter, and a very slight fault in a stream with no noise.
 
-Memory is roughly 300 bytes for each reading of history. A list takes time in proportion to the history for each stretch in it.
+Many incidents, or one long one, usually add a fifth to a half to the time. A stop or a start, which leaves no stretch of the right kind, takes up to about four times as long.
+
+**The worst case** is history × length, when every candidate is compared directly. At the sizes above that's about 300 to 500 µs. A single reading can cost that, as when a huge spike leaves the stretch. It only lasts while most candidates are within half a tie of the edge of being tied for closest.
+
+Memory is roughly 300 bytes for each reading of history, and up to 100 more while the finer products are in use. A list takes time in proportion to the history for each stretch in it.
 
 ## What's proved
 A stretch's **candidates** are the stretches in the history that end before it starts and aren't set aside. Its **kind** is flat or shaped.
@@ -152,9 +156,9 @@ A stretch's **candidates** are the stretches in the history that end before it s
 - `set_alarm_level` allows the same levels as `new`, and a level stays in force until another is set. Setting one changes no match and no incident. A refused level changes nothing at all, and nor does the one that's already in force.
 
 ## What's only tested
-- **That the error estimate holds.** Every product is compared with a direct comparison after every reading, at lengths from 2 to 2,000. Single pairs are followed for a few readings at lengths of 30,000 and 1,000,000. The proof's own condition is also tried on a real search, at short lengths. Nothing checks the estimate at run time.
+- **That the error estimate holds.** Every product, coarse or fine, is compared with a direct comparison after every reading, at lengths from 2 to 2,000. Single pairs are followed for a few readings at lengths of 30,000 and 1,000,000. The proof's own condition is also tried on a real search, at short lengths. Nothing checks the estimate at run time.
 - **That direct comparison is right,** when neither stretch is flat: that it gives the Euclidean distance within rounding, and never a NaN. The claims share that arithmetic, in internal/shape.stet, with the code. Its rounding grows with the length, and is tested to 1e-11 × √length at a length of 1,000,000.
-- **That the products save work.** Nothing about speed is proved. On noisy streams, they rule out every candidate but the closest. They also rule out flat stretches for a shaped one, and crowds of equally distant stretches, which are timed at a length of 10,000. Streams with incidents are timed at a length of 2,000.
+- **That the products save work.** Nothing about speed is proved. On noisy streams, they rule out every candidate but the closest, and on cycles they leave only a few, with noise of any size down to the last bit. They also rule out flat stretches for a shaped one, and crowds of equally distant stretches, which are timed at a length of 10,000. Clean hums and streams with incidents are timed at a length of 2,000.
 - **That a batch gives the very same matches and incidents** as its readings would one at a time.
 - **Calls from other languages.** The proofs cover the Stet code. Of the wrappers around it, only Python's has tests.
 

@@ -6,6 +6,7 @@ import random
 
 type Stream =
   | noisy_cycle
+  | clean_cycle
   | spikes
   | exact_cycle
   | flat
@@ -22,6 +23,7 @@ fn generate(stream: Stream, size: Size, length: Int, history: Int) -> List<F64> 
     noise = rng.normal()
     readings.push(match stream {
       :noisy_cycle => (F64(i) / 20.0).sin() + 0.1 * noise
+      :clean_cycle => F64(i % 5) + 1e-6 * noise
       :spikes => if rng.chance(0.001) { 1e12 } else { noise }
       :exact_cycle => F64(i * i % 127)
       :flat => 3.0
@@ -34,7 +36,7 @@ fn generate(stream: Stream, size: Size, length: Int, history: Int) -> List<F64> 
         else => 3.0
       }
       :ramp => 0.1 * F64(i)
-      // This is the worst case. Every stretch is nearly the same shape, and none is exactly.
+      // Every stretch is nearly the same shape, and none is exactly.
       :jittery_ramp => F64(i) + 1e-5 * noise
       :many_incidents => F64(i % 2)
         + if i % length == 0 and i / length % 6 == 5 { 3.0 } else { 0.0 }

@@ -141,8 +141,24 @@ pub fn fresh_error(likeness: F64, length: Int) -> F64 {
   direct_rounding(length) * rough_distance(likeness)
 }
 
-// How far a product's distance may be from that of a direct comparison, which has its own error.
-pub fn tolerance(length: Int) -> F64 { error_limit + direct_rounding(length) }
+// A pair that's nearer than this by direct comparison, which has its own error, has at least this
+// likeness.
+pub fn bar_for(distance: F64, length: Int) -> F64 {
+  likeness_at(distance + (error_limit + direct_rounding(length)))
+}
+
+pub proof fn bar_falls_with_distance(near: F64, far: F64, length: Int) {
+  require length >= 2
+
+  claim if 0.0 <= near <= far <= 3.0 { bar_for(near, length) >= bar_for(far, length) }
+
+  if 0.0 <= near <= far <= 3.0 {
+    slack = error_limit + direct_rounding(length)
+    prove 0.0 <= slack <= 1000.0
+    prove 0.0 <= near + slack <= far + slack <= 1004.0
+    prove (near + slack) * (near + slack) <= (far + slack) * (far + slack)
+  }
+}
 
 pub fn likeness_at(distance: F64) -> F64 { -(distance * distance) / 2.0 }
 

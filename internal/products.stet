@@ -8,7 +8,11 @@
 //
 // What's stored is the pair's likeness, 1 - distance^2 / 2. That's the dot product itself, or 1 if
 // both are flat. If just one is flat, it's `mixed_likeness` instead.
+//
+// Such products are coarse. While they'd leave a crowd of candidates too near one another to tell
+// apart, they're replaced by fine ones, which fine.stet describes.
 
+import ./fine { Tilts }
 import ./recent { Recent, are_in_step }
 import ./shape { Stretch }
 import ./stretches { Stretches }
@@ -19,6 +23,9 @@ const error_limit = 65536.0
 // This is well below the -1 of opposite shapes, so a search passes over candidates of the other
 // kind as quickly as it does distant ones.
 const mixed_likeness = -2.0
+
+// Starting a direct comparison costs about as much as comparing this many readings.
+const comparison_overhead = 32
 
 // Candidates are handled in blocks, so that a search can skip those with no good candidate.
 const block_size = 256
@@ -64,13 +71,18 @@ pub type Products {
   pub readonly aside: List<Bool> = [],
   // The highest likeness in each block, of the candidates that aren't set aside.
   peaks: List<F64> = [],
-  // No error is over this. `sharpen` can lower it until the next reading.
-  error_bound: F64 = error_limit,
+  // These are only kept while the products are fine.
+  tilts: Tilts? = none,
+  // How many readings are left before `sharpen` looks again.
+  wait: Int = 0,
 }
   claim 2 <= @length < @capacity()
-  claim 0.0 <= @error_bound <= error_limit
   claim are_in_step(@leaving, @carry) and are_in_step(@entering, @carry)
   claim are_in_step(@flatness, @carry)
+  claim if @tilts is some(tilts) {
+    tilts.capacity() == @capacity() and tilts.stretch_count() == @stretch_count()
+  }
+
   claim @likeness.size == max(0, @stretch_count() - @length) and @errors.size == @likeness.size
   claim @aside.is_empty() or @aside.size == @likeness.size
   claim @peaks.size == @likeness.size.ceil_div(block_size)
@@ -94,7 +106,7 @@ pub spec fn Products.reaches(self, index: Int, bar: F64) -> Bool {
 pub spec fn Products.are_sound(self, stretches: Stretches) -> Bool {
   every index in 0..=stretches.newest() - @length {
     if stretches.is_same_kind(index) and not @is_set_aside(index) {
-      @reaches(index, likeness_at(stretches.distance_to(index)) - @tolerance())
+      @reaches(index, @bar_for(stretches.distance_to(index)))
     }
   }
 }
@@ -129,6 +141,7 @@ pub fn Products.advance(edit self, stretches: Stretches, aside: [Bool] = []) {
   @entering.push(newest.entering)
   @carry.push(newest.carry)
   @flatness.push(newest.flatness)
+  if edit @tilts is some(tilts) { tilts.push(previous, stretches.at(stretches.newest())) }
 
   // Until the history is full, the oldest stretch makes a new pair, with no product to slide.
   candidates = max(0, @carry.items().size - @length)
@@ -139,7 +152,6 @@ pub fn Products.advance(edit self, stretches: Stretches, aside: [Bool] = []) {
 
   @aside.clear()
   @aside.extend(aside)
-  @error_bound = error_limit
   @peaks.clear()
   for from in 0..candidates by block_size {
     to = min(from + block_size, candidates)
@@ -150,50 +162,98 @@ pub fn Products.advance(edit self, stretches: Stretches, aside: [Bool] = []) {
       flatness: @flatness.items()[from..to],
     }
 
-    if not slide(edit @likeness[from..to], edit @errors[from..to], newest, earlier) {
-      refresh(edit @likeness[from..to], edit @errors[from..to], stretches, from, error_limit)
+    if @tilts is some(tilts) {
+      if not tilts.slide(edit @likeness[from..to], edit @errors[from..to], @carry.items(), from) {
+        refresh_finely(edit @likeness[from..to], edit @errors[from..to], stretches, from)
+      }
+    } else if not slide(edit @likeness[from..to], edit @errors[from..to], newest, earlier) {
+      refresh(edit @likeness[from..to], edit @errors[from..to], stretches, from)
     }
 
     @peaks.push(peak_of(@likeness, @aside, from, to))
   }
 }
 
-// If the tolerance is wider than a tie, a search has to compare all of the tied candidates
-// directly, in case one is closer. There can be thousands, such as every stretch that holds one
-// blip. So this narrows the tolerance, whenever keeping the errors that small would cost less.
+// A search has to compare directly all of the candidates that the products can't tell from the
+// closest. There can be thousands, such as every cycle of a clean hum, or every stretch that holds
+// one blip. So this makes the products fine for as long as there's such a crowd.
 pub fn Products.sharpen(edit self, stretches: Stretches, tie: F64) {
-  require @likeness.size <= stretches.newest()
+  require @carry.items().size == stretches.newest() + 1, stretches.newest() >= 0
 
   claim @length == old @length and @capacity() == (old self).capacity()
   claim @stretch_count() == (old self).stretch_count() and identical(@aside, old @aside)
 
-  // At this distance, a tie is worth distance * tie of likeness. Half of that is left for rounding.
-  top = highest(@peaks)
-  distance = (2.0 - 2.0 * top).sqrt()
-  bound = distance * tie / 2.0 / error_unit(@length) - fresh_error(@length)
-  if not (top > mixed_likeness and fresh_error(@length) < bound < error_limit) { return }
+  if @wait > 0 {
+    @wait -= 1
+  } else if @is_crowded(stretches, tie) {
+    if @tilts is none { @make_fine(stretches) }
 
-  // Ties that fit in one block aren't worth counting, unless an incident is making them last.
-  bar = top - @tolerance()
-  if @aside.is_empty() and @peaks.count(peak => peak >= bar) < 2 { return }
-
-  // Both costs are for each reading. An error grows by about 2 a slide, and the passes here cost
-  // about as much for each candidate as comparing 4 readings does. Starting a comparison costs
-  // about 32.
-  comparing = F64(@count_contenders(bar)) * (32.0 + F64(@length))
-  refreshing = F64(@likeness.size) * (4.0 + 2.0 * F64(@length) / (bound - fresh_error(@length)))
-  if comparing <= refreshing { return }
-
-  @error_bound = bound
-  @peaks.clear()
-  candidates = @likeness.size
-  for from in 0..candidates by block_size {
-    invariant @peaks.size * block_size == from
-
-    to = min(from + block_size, candidates)
-    refresh(edit @likeness[from..to], edit @errors[from..to], stretches, from, bound)
-    @peaks.push(peak_of(@likeness, @aside, from, to))
+    // A change can cost a direct comparison of every candidate, so it mustn't come often.
+    @wait = 4 * (comparison_overhead + @length)
+  } else if @tilts is not none {
+    @make_coarse(stretches)
   }
+}
+
+// Whether coarse products would leave more to compare directly than fine ones would cost.
+fn Products.is_crowded(self, stretches: Stretches, tie: F64) -> Bool {
+  require @likeness.size <= stretches.newest()
+
+  top = highest(@peaks)
+  loss = if @tilts is none { 1.0 - top } else { -top }
+  if not (loss < 1.0 - mixed_likeness) { return false }
+
+  // At a distance, a tie is worth distance * tie of likeness. Half of that is left for rounding.
+  if (2.0 * loss).sqrt() * tie / 2.0 >= @tolerance() { return false }
+
+  // Short stretches in one block aren't worth counting, unless an incident is making the ties last.
+  bar = top - @tolerance()
+  if @length < block_size and @aside.is_empty() and @peaks.count(peak => peak >= bar) < 2 {
+    return false
+  }
+
+  // A search stops at the first exact repeat, however many there are.
+  if loss <= @tolerance()
+      and @contender_before(@likeness.size, bar) is some(latest)
+      and stretches.distance_to(latest) <= tie {
+    return false
+  }
+
+  // A search may make two comparisons anyway. For each candidate, a fine product costs about as
+  // much extra as comparing two readings does.
+  comparing = F64(@count_contenders(bar) - 2) * (F64(comparison_overhead) + F64(@length))
+  comparing > 2.0 * F64(@likeness.size)
+}
+
+fn Products.make_fine(edit self, stretches: Stretches) {
+  require @carry.items().size == stretches.newest() + 1, stretches.newest() >= 0
+
+  var tilts = Tilts.new(@carry.capacity)
+  for index in 0..@carry.items().size {
+    tilts.push(stretches.at(max(0, index - 1)), stretches.at(index))
+  }
+
+  @tilts = tilts
+  for i in 0..@likeness.size {
+    @likeness[i] -= 1.0
+    @errors[i] = 2.0 * (@errors[i] + fresh_error(@length)) * error_unit(@length)
+  }
+
+  refresh_finely(edit @likeness, edit @errors, stretches, 0)
+  @peaks = peaks_of(@likeness, @aside)
+}
+
+fn Products.make_coarse(edit self, stretches: Stretches) {
+  require @likeness.size <= stretches.newest()
+
+  @tilts = none
+  for i in 0..@likeness.size {
+    @likeness[i] = max(@likeness[i] + 1.0, mixed_likeness)
+    @errors[i] = @errors[i] / 2.0 / error_unit(@length) + fresh_error(@length)
+  }
+
+  refresh(edit @likeness, edit @errors, stretches, 0)
+  @peaks = peaks_of(@likeness, @aside)
 }
 
 fn Products.count_contenders(self, bar: F64) -> Int {
@@ -250,28 +310,48 @@ pub fn Products.likeliest(self) -> Int {
 }
 
 // A candidate that's nearer than this distance has at least this likeness.
-pub fn Products.bar_for(self, distance: F64) -> F64 { likeness_at(distance) - @tolerance() }
+pub fn Products.bar_for(self, distance: F64) -> F64 {
+  if @tilts is none { return likeness_at(distance) - @tolerance() }
+  fine.bar_for(distance, @length)
+}
 
 pub proof fn bar_falls_with_distance(products: Products, near: F64, far: F64) {
   claim if 0.0 <= near <= far <= 3.0 { products.bar_for(near) >= products.bar_for(far) }
+
+  fine.bar_falls_with_distance(near, far, products.length)
 }
 
-// How far a stored likeness may be from that of a direct comparison, which has its own error.
-fn Products.tolerance(self) -> F64 { (@error_bound + fresh_error(@length)) * error_unit(@length) }
+// How far a coarse likeness may be from that of a direct comparison, which has its own error.
+fn Products.tolerance(self) -> F64 { (error_limit + fresh_error(@length)) * error_unit(@length) }
 
 fn error_unit(length: Int) -> F64 { F64.epsilon() * (8.0 + F64(length).sqrt()) }
 
 fn likeness_at(distance: F64) -> F64 { 1.0 - distance * distance / 2.0 }
 
-// Works out afresh each product whose error isn't within the bound, in the block that starts at
+// Works out afresh each product that can't be trusted, in the block that starts at
 // `from`.
-fn refresh(edit likeness: [F64], edit errors: [F64], stretches: Stretches, from: Size, bound: F64) {
+fn refresh(edit likeness: [F64], edit errors: [F64], stretches: Stretches, from: Size) {
   require errors.size == likeness.size, from + likeness.size <= stretches.newest()
 
   for i in 0..likeness.size {
-    if errors[i] <= bound { continue }
+    if is_trusted(errors[i]) { continue }
     likeness[i] = fresh_likeness(stretches.at(stretches.newest()), stretches.at(from + i))
     errors[i] = fresh_error(stretches.length)
+  }
+}
+
+fn refresh_finely(edit likeness: [F64], edit errors: [F64], stretches: Stretches, from: Size) {
+  require errors.size == likeness.size, from + likeness.size <= stretches.newest()
+
+  for i in 0..likeness.size {
+    if fine.is_trusted(likeness[i], errors[i]) { continue }
+    likeness[i] = if stretches.is_same_kind(from + i) {
+      fine.likeness_at(stretches.distance_to(from + i))
+    } else {
+      mixed_likeness - 1.0
+    }
+
+    errors[i] = fine.fresh_error(likeness[i], stretches.length)
   }
 }
 
@@ -311,6 +391,23 @@ simd fn slide(edit likeness: [F64], edit errors: [F64], newest: Slide, earlier: 
   }
 
   untrusted == 0
+}
+
+fn peaks_of(likeness: [F64], aside: [Bool]) -> List<F64> {
+  require aside.is_empty() or aside.size == likeness.size
+
+  claim result.size == likeness.size.ceil_div(block_size)
+  claim every peak in result { not peak.is_nan() }
+  claim every i, value in likeness { aside.get(i) == true or not (value > result[i / block_size]) }
+
+  var peaks = List<F64>()
+  for from in 0..likeness.size by block_size {
+    invariant peaks.size * block_size == from
+
+    peaks.push(peak_of(likeness, aside, from, min(from + block_size, likeness.size)))
+  }
+
+  peaks
 }
 
 fn peak_of(likeness: [F64], aside: [Bool], from: Size, to: Size) -> F64 {

@@ -4,6 +4,8 @@ import ./shape { Scaling }
 
 // The search is only right if this holds, and its own tests would notice only in a near tie.
 fn Products.check(self, likeness: F64, error: F64, newest: Stretch, earlier: Stretch) {
+  if @tilts is not none { return @check_fine(likeness, error, newest, earlier) }
+
   allowed = error * error_unit(@length)
   expect allowed <= @tolerance()
   if newest.scaling.is_flat != earlier.scaling.is_flat {
@@ -18,14 +20,33 @@ fn Products.check(self, likeness: F64, error: F64, newest: Stretch, earlier: Str
   expect likeness >= @bar_for(distance)
 }
 
+fn Products.check_fine(self, likeness: F64, error: F64, newest: Stretch, earlier: Stretch) {
+  expect fine.is_trusted(likeness, error)
+  if newest.scaling.is_flat != earlier.scaling.is_flat {
+    expect likeness <= mixed_likeness - 1.0
+    return
+  }
+
+  distance = shape.distance(newest, earlier)
+  expect (-2.0 * likeness).is_near(distance * distance, error)
+  expect likeness >= @bar_for(distance)
+}
+
+type Grain = coarse | fine | by_turns
+
 // Checks every product after every reading, in a history that has room for that many candidates.
 fn check_products(readings: [F64], length: Int, candidates: Int) {
   var stretches = Stretches.new(length, 2 * length + candidates - 1)
   var products = Products.new(length, length + candidates)
-  for reading in readings {
+  grain = each(Grain.all)
+  for position, reading in readings {
     stretches.push(reading)
     if stretches.newest() < 0 { continue }
     products.advance(stretches)
+
+    wants_fine = grain is :fine or (grain is :by_turns and position / 17 % 2 == 1)
+    if wants_fine and products.tilts is none { products.make_fine(stretches) }
+    if not wants_fine and products.tilts is not none { products.make_coarse(stretches) }
 
     expect products.likeness.size == max(0, stretches.newest() - length + 1)
     newest = stretches.at(stretches.newest())
@@ -123,14 +144,14 @@ test "an ordinary stream needs no direct comparisons once its pairs have started
   expect products.likeness.size == 24
 }
 
-test "the estimate holds when a crowd of ties has narrowed the tolerance" {
-  var stretches = Stretches.new(40, 400), products = Products.new(40, 361), narrowed = 0
+test "the estimate holds when a crowd of ties has made the products fine" {
+  var stretches = Stretches.new(40, 400), products = Products.new(40, 361), crowded = 0
   for reading in signals.bumped_hum(600, each(1e-3, 0.01, 0.3), level: each(0.0, 1e9)) {
     stretches.push(reading)
     if stretches.newest() < 0 { continue }
     products.advance(stretches)
     products.sharpen(stretches, 1e-9)
-    narrowed += Int(products.error_bound < error_limit)
+    crowded += Int(products.is_crowded(stretches, 1e-9) and products.tilts is not none)
 
     newest = stretches.at(stretches.newest())
     for index, likeness in products.likeness {
@@ -138,6 +159,17 @@ test "the estimate holds when a crowd of ties has narrowed the tolerance" {
     }
   }
 
-  // It's narrowed for each stretch that holds the bump, and no other.
-  expect narrowed == 40
+  // There's a crowd for each stretch that holds the bump, and no other.
+  expect crowded == 40
+}
+
+test "the products are fine from the start of a crowd until a few lengths later, and no longer" {
+  var stretches = Stretches.new(40, 400), products = Products.new(40, 361)
+  for position in 0..1000 {
+    stretches.push(F64(position % 2) + if position == 500 { 0.01 } else { 0.0 })
+    if stretches.newest() < 0 { continue }
+    products.advance(stretches)
+    products.sharpen(stretches, 1e-9)
+    expect (products.tilts is not none) == (500 <= position <= 788)
+  }
 }

@@ -51,7 +51,7 @@ pub fn Search.push(edit self, reading: F64, aside: [Bool] = []) {
 // latest. Any that are set aside are left out, and one has to remain.
 //
 // The running products only rule candidates out. Those that they can't tell apart are compared
-// directly, since a product near 1 has too few digits left to give a small distance.
+// directly, so a score never has a product's rounding in it.
 pub fn Search.nearest(self) -> Candidate {
   require @stretches.newest() >= @stretches.length
 
@@ -175,46 +175,10 @@ fn Search.rival_before(self, end: Int, best: Candidate) -> Candidate? {
 
     rival = @compare(index)
     if rival.distance + tie < best.distance { return rival }
-    before = if @products.aside.is_empty() {
-      index
-    } else {
-      @skip_copies(index, best.distance - tie)
-    }
+    before = index
   }
 
   none
-}
-
-// Goes back through the contenders for as long as they're copies of `loser`, and returns the last.
-//
-// The products can't tell a tie from a win at a very small distance. So a slight fault in an exact
-// cycle would have every earlier cycle compared, for as long as its own repeats are set aside.
-fn Search.skip_copies(self, loser: Int, reach: F64) -> Int {
-  require 0 <= loser <= @stretches.newest() - @stretches.length
-
-  claim 0 <= result <= loser
-  claim if @is_sound() and reach <= 3.0 {
-    every other in result..loser {
-      @is_out_of_reach(other, reach) or identical(@distance_to(other), @distance_to(loser))
-    }
-  }
-
-  var earliest = loser, period = 0
-  while @contender_before(earliest, reach) is some(index) {
-    // This is why each test only has to look at one period.
-    invariant 0 <= earliest
-      and 0 <= period <= loser - earliest
-      and @stretches.are_copies(earliest, earliest + period)
-    invariant identical(@distance_to(earliest), @distance_to(loser))
-
-    decreases earliest
-
-    if not @stretches.is_copy(index, earliest, period) { break }
-    period = earliest - index
-    earliest = index
-  }
-
-  earliest
 }
 
 // The latest candidate before `end` that `rival` doesn't beat by over a tie, which may be `rival`.

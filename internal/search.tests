@@ -133,11 +133,11 @@ test "a crowd of ties isn't compared one by one, even if stretches are short" {
   }
 }
 
-test "copies of a losing candidate are skipped, back to the first stretch that differs" {
+test "copies of a losing candidate are ruled out, back to a stretch that's very slightly closer" {
   var search = Search.new(20, 1000), readings = signals.bumped_hum(500, 1e-5)
   readings[100] += 1e-7
   for reading in readings[..410] { search.push_setting_aside(reading, 381) }
 
   best = search.nearest()
-  expect search.skip_copies(370, best.distance + tie) == 102
+  expect best.index == 90 and search.contender_before(371, best.distance + tie) == 90
 }

@@ -45,30 +45,6 @@ pub fn Stretches.is_same_kind(self, index: Int) -> Bool {
   @at(index).scaling.is_flat == @at(@newest()).scaling.is_flat
 }
 
-pub spec fn Stretches.are_copies(self, a: Int, b: Int) -> Bool {
-  require 0 <= a <= b <= @newest()
-
-  identical(@readings.items()[a..a + @length], @readings.items()[b..b + @length])
-}
-
-// Whether a stretch has the very same readings as a later one, which is known to recur after
-// `period`. If these two are that far apart as well, there's only one period left to look at.
-pub fn Stretches.is_copy(self, index: Int, later: Int, period: Int) -> Bool {
-  require 0 <= index < later <= @newest(), 0 <= period <= @newest() - later
-
-  proved require @are_copies(later, later + period)
-
-  claim if result { @are_copies(index, later) }
-
-  kept = @readings.items()
-  unknown = if later - index == period { min(period, @length) } else { @length }
-  for i in 0..unknown {
-    if kept[index + i].bits() != kept[later + i].bits() { return false }
-  }
-
-  true
-}
-
 // Compares the newest stretch directly with another.
 pub fn Stretches.distance_to(self, index: Int) -> F64 {
   require 0 <= index <= @newest()

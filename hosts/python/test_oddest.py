@@ -167,11 +167,13 @@ class Speed(unittest.TestCase):
     def test_a_clean_hum_costs_about_as_much_as_a_noisy_one(self):
         rng = random.Random(4)
 
-        def hum(noise):
-            return lambda i: round(30_000 * math.sin(math.tau * i / 20) + rng.gauss(0, noise))
+        def hum(noise, convert=round):
+            return lambda i: convert(30_000 * math.sin(math.tau * i / 20) + rng.gauss(0, noise))
 
         usual = self.seconds(hum(300), 2_000, 30_000)
-        self.assertLess(self.seconds(hum(1), 2_000, 30_000), 3 * usual)
+        for noise, convert in [(3, round), (1, round), (0.01, float), (1e-4, float)]:
+            with self.subTest(noise):
+                self.assertLess(self.seconds(hum(noise, convert), 2_000, 30_000), 3 * usual)
 
 
 class Failures(unittest.TestCase):
