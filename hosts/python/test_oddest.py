@@ -2,6 +2,7 @@
 
 import math
 import random
+import statistics
 import time
 import unittest
 from decimal import Decimal, localcontext
@@ -174,6 +175,21 @@ class Speed(unittest.TestCase):
         for noise, convert in [(3, round), (1, round), (0.01, float), (1e-4, float)]:
             with self.subTest(noise):
                 self.assertLess(self.seconds(hum(noise, convert), 2_000, 30_000), 3 * usual)
+
+    def test_a_sensor_that_settles_toward_zero_never_stalls_the_profile(self):
+        """The worst case is 30 to 50 times the usual at the smaller size, and more at the larger."""
+        readings = [0.0]
+        for i in range(1, 200_000):
+            readings.append(0.99 * readings[-1] + (i == 1_000))
+
+        for length, history in [(100, 10_000), (1_000, 50_000)]:
+            times = []
+            with Profile(length, history) as profile:
+                for at in range(0, len(readings), 50):
+                    start = time.process_time()
+                    profile.add_all(readings[at : at + 50])
+                    times.append(time.process_time() - start)
+            self.assertLess(max(times), 50 * statistics.median(times))
 
 
 class Failures(unittest.TestCase):
