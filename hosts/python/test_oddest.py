@@ -191,6 +191,27 @@ class Speed(unittest.TestCase):
                     times.append(time.process_time() - start)
             self.assertLess(max(times), 50 * statistics.median(times))
 
+    def test_tiny_readings_cost_about_as_much_as_ordinary_ones(self):
+        streams = {
+            "noise": lambda i, noise, scale: scale * noise,
+            "a clean cycle": lambda i, noise, scale: scale * (i % 7 + 1e-5 * noise),
+            "among blips": lambda i, noise, scale: (i % 300 == 0) or scale * noise,
+            "in a hum with mean 0": lambda i, noise, scale: [1, 0, -1, 0][i % 4] or scale * noise,
+        }
+
+        def seconds(reading, scale):
+            rng = random.Random(5)
+            return min(
+                self.seconds(lambda i: reading(i, rng.gauss(0, 1), scale), 1_000, 10_000)
+                for _ in range(3)
+            )
+
+        for name, reading in streams.items():
+            usual = seconds(reading, 1e-20)
+            for scale in [1e-100, 1e-290, 1e-305, 1e-308, 1e-315, 1e-322]:
+                with self.subTest(name, scale=scale):
+                    self.assertLess(seconds(reading, scale), 3 * usual)
+
 
 class Failures(unittest.TestCase):
     def test_a_bad_setting(self):
