@@ -31,6 +31,7 @@
 - The position in a `NotFinite` failure counts from the start of the stream, even in a batch.
 - Streams that are mostly idle, or whose new shapes are far from everything earlier, must not fall to the worst-case time. Nor may many incidents, or one long one, bring it on. The owner allows one exception: a very slight fault in a stream with no noise may be slow. The tie isn't to be widened for it, and if it is slow, README.md has to tell users.
 - A healthy cycle from a clean sensor takes no more than about three times as long as a noisier one.
+- Tiny readings cost about what the same shapes cost at an ordinary scale.
 - A bad alarm level is only reported if the other settings are good.
 - When a stretch has no candidate and the listed incidents are accepted, a new incident that this stretch then starts is unaccepted.
 - Setting the level that a profile already has changes nothing, and 0 and -0 are the same level.

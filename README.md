@@ -114,9 +114,11 @@ A reading takes time in proportion to the history, since running dot products ru
 
 **A cycle can be as clean as you like.** When many candidates are nearly but not exactly as close as one another, the profile changes to finer products, which take up to about half as long again. That covers a hum from a good sensor, a ramp with very slight jitter, and a very slight fault in a stream with no noise.
 
+**Tiny readings** cost what the same shapes do at an ordinary scale, down to about 2e-308. Below that, the work that depends on the length takes a few times as long, which only shows if the history is just a few lengths.
+
 Many incidents, or one long one, usually add a fifth to a half to the time. A stop or a start, which leaves no stretch of the right kind, takes up to about four times as long.
 
-**The worst case** is history × length, when every candidate is compared directly. At the sizes above that's about 300 to 500 µs. A single reading can cost that, as when a huge spike leaves the stretch. It only lasts while most candidates are within half a tie of the edge of being tied for closest.
+**The worst case** is history × length, when every candidate is compared directly. At the sizes above that's about 300 to 500 µs. A single reading can cost that, as when a huge spike leaves the stretch. It can last while most candidates are almost exactly a tie closer than the precedent, or a tie farther than the closest. That takes a stream with next to no noise, whose shape has changed by less than a tie at each reading, such as a smoothed sensor in the last length or so of its decay to 0.
 
 Memory is roughly 300 bytes for each reading of history, and up to 100 more while the finer products are in use. A list takes time in proportion to the history for each stretch in it.
 
@@ -157,8 +159,8 @@ A stretch's **candidates** are the stretches in the history that end before it s
 
 ## What's only tested
 - **That the error estimate holds.** Every product, coarse or fine, is compared with a direct comparison after every reading, at lengths from 2 to 2,000. Single pairs are followed for a few readings at lengths of 30,000 and 1,000,000. The proof's own condition is also tried on a real search, at short lengths. Nothing checks the estimate at run time.
-- **That direct comparison is right,** when neither stretch is flat: that it gives the Euclidean distance within rounding, and never a NaN. The claims share that arithmetic, in internal/shape.stet, with the code. Its rounding grows with the length, and is tested to 1e-11 × √length at a length of 1,000,000.
-- **That the products save work.** Nothing about speed is proved. On noisy streams, they rule out every candidate but the closest, and on cycles they leave only a few, with noise of any size down to the last bit. They also rule out flat stretches for a shaped one, and crowds of equally distant stretches, which are timed at a length of 10,000. Clean hums and streams with incidents are timed at a length of 2,000.
+- **That direct comparison is right,** when neither stretch is flat: that it gives the Euclidean distance within rounding, and never a NaN. The claims share that arithmetic, in internal/shape.stet, with the code. Its rounding grows with the length, and is tested to 1e-11 × √length at a length of 1,000,000. Its quicker way of scaling tiny readings is tested to give the same distances as the plain way, bit for bit.
+- **That the products save work.** Nothing about speed is proved. On noisy streams, they rule out every candidate but the closest, and on cycles they leave only a few, with noise of any size down to the last bit. They also rule out flat stretches for a shaped one, and crowds of equally distant stretches, which are timed at a length of 10,000. Clean hums and streams with incidents are timed at a length of 2,000, and tiny readings at 1,000.
 - **That a batch gives the very same matches and incidents** as its readings would one at a time.
 - **Calls from other languages.** The proofs cover the Stet code. Of the wrappers around it, only Python's has tests.
 

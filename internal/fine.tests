@@ -29,7 +29,7 @@ fn check_pair(earlier: [F64], newest: [F64]) {
       continue
     }
 
-    distance = shape.distance(a, b)
+    distance = shape.distance(a.shape(), b)
     allowed = errors[0] + fresh_error(likeness[0], length)
     expect (-2.0 * likeness[0]).is_near(distance * distance, allowed)
     expect not is_kept or likeness[0] >= bar_for(distance, length)

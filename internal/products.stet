@@ -14,7 +14,7 @@
 
 import ./fine { Tilts }
 import ./recent { Recent, are_in_step }
-import ./shape { Stretch }
+import ./shape { Shape, Stretch }
 import ./stretches { Stretches }
 
 // Errors are counted in units of the most that one slide adds, apart from rescaling.
@@ -48,10 +48,13 @@ fn Slide.between(earlier: Stretch, later: Stretch) -> Slide {
 
   length = later.readings.size
   weight = (F64(length) / F64(length - 1)).sqrt()
+
+  // A tiny carry leaves nothing that matters of a product, and can be very slow to multiply by.
+  carry = later.scaling.gain_over(earlier.scaling)
   Slide {
     leaving: weight * earlier.scaling.apply(earlier.readings[0]),
     entering: weight * later.scaling.apply(later.readings[length - 1]),
-    carry: later.scaling.gain_over(earlier.scaling),
+    carry: if carry < 1e-100 { 0.0 } else { carry },
     flatness: if later.scaling.is_flat { 1.0 } else { 0.0 },
   }
 }
@@ -335,7 +338,7 @@ fn refresh(edit likeness: [F64], edit errors: [F64], stretches: Stretches, from:
 
   for i in 0..likeness.size {
     if is_trusted(errors[i]) { continue }
-    likeness[i] = fresh_likeness(stretches.at(stretches.newest()), stretches.at(from + i))
+    likeness[i] = fresh_likeness(stretches.newest_shape, stretches.at(from + i))
     errors[i] = fresh_error(stretches.length)
   }
 }
@@ -355,10 +358,10 @@ fn refresh_finely(edit likeness: [F64], edit errors: [F64], stretches: Stretches
   }
 }
 
-fn fresh_likeness(a: Stretch, b: Stretch) -> F64 {
-  require a.readings.size == b.readings.size
+fn fresh_likeness(a: Shape, b: Stretch) -> F64 {
+  require a.is_flat() or a.items.size == b.readings.size
 
-  if a.scaling.is_flat != b.scaling.is_flat { return mixed_likeness }
+  if a.is_flat() != b.scaling.is_flat { return mixed_likeness }
   likeness_at(shape.distance(a, b))
 }
 

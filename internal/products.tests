@@ -13,7 +13,7 @@ fn Products.check(self, likeness: F64, error: F64, newest: Stretch, earlier: Str
     return
   }
 
-  distance = shape.distance(newest, earlier)
+  distance = shape.distance(newest.shape(), earlier)
   expect likeness.is_near(1.0 - distance * distance / 2.0, allowed)
 
   // The search must never rule out a candidate at its own distance.
@@ -27,7 +27,7 @@ fn Products.check_fine(self, likeness: F64, error: F64, newest: Stretch, earlier
     return
   }
 
-  distance = shape.distance(newest, earlier)
+  distance = shape.distance(newest.shape(), earlier)
   expect (-2.0 * likeness).is_near(distance * distance, error)
   expect likeness >= @bar_for(distance)
 }
@@ -88,7 +88,7 @@ fn check_pair(pattern: Pattern, length: Int, lag: Int) {
   products = Products.new(length, length + 1)
 
   var earlier = stretch_of(readings[..length]), newest = stretch_of(readings[lag..lag + length])
-  var likeness = [fresh_likeness(newest, earlier)], errors = [fresh_error(length)]
+  var likeness = [fresh_likeness(newest.shape(), earlier)], errors = [fresh_error(length)]
   for start in 1..=pair_steps {
     next_earlier = stretch_of(readings[start..start + length])
     next_newest = stretch_of(readings[lag + start..lag + start + length])
@@ -103,7 +103,7 @@ fn check_pair(pattern: Pattern, length: Int, lag: Int) {
     earlier = next_earlier
     newest = next_newest
     if not is_kept {
-      likeness = [fresh_likeness(newest, earlier)]
+      likeness = [fresh_likeness(newest.shape(), earlier)]
       errors = [fresh_error(length)]
     }
 

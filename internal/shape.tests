@@ -46,3 +46,32 @@ test "two blips in a million readings are the distance apart that algebra gives"
   b = List.filled_by(size, i => if i == other { height } else { level })
   expect between(a, b).is_near((2.0 + 2.0 / F64(size - 1)).sqrt(), 1e-11)
 }
+
+test "avoiding subnormals gives the very same product, for every prescale" (
+  any_float: F64,
+  digits: u64,
+) {
+  set_time_limit(120s)
+  tiny = F64.from_bits(digits % (1 << 54))
+  for reading in [tiny, -tiny, F64.smallest_normal() - tiny, any_float].filter(x => x.is_finite()) {
+    for exponent in -1000..=1000 {
+      power = F64(1).ldexp(exponent)
+      expect times(reading, power, may_be_subnormal: true) == reading * power
+    }
+  }
+}
+
+fn scaled_plainly(readings: [F64]) -> Stretch {
+  scaling = Scaling.of(readings)
+  if scaling.is_flat { return Stretch { readings, scaling } }
+  Stretch { readings, scaling: Scaling.measure(readings, scaling.prescale, has_subnormal: false) }
+}
+
+// With so few sizes of reading, the large ones often cancel, which leaves the tiny ones to matter.
+test "avoiding subnormals changes no bit of a distance" (choices: [(i8, u8); 6]) {
+  sizes = [5e-324, 3e-310, 1e-295, 1e-280, 1e-160, 1.0, 1.0, 1e20]
+  readings = choices.map(((step, size)) => F64(step % 3) * sizes[size % 8])
+  a = readings[..5]
+  b = readings[..4] + [readings[5]]
+  expect between(a, b).bits() == distance(scaled_plainly(a).shape(), scaled_plainly(b)).bits()
+}

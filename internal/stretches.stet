@@ -1,12 +1,13 @@
 // The history, seen as overlapping stretches. A stretch's index is that of its first reading.
 
 import ./recent { Recent }
-import ./shape { Scaling, Stretch }
+import ./shape { Scaling, Shape, Stretch }
 
 pub type Stretches {
   pub readonly length: Int,
   pub readonly readings: Recent<F64>,
   scalings: Recent<Scaling>,
+  pub readonly newest_shape: Shape = Shape {},
 }
   claim @length >= 2 and @scalings.capacity == @readings.capacity - @length + 1
   claim @scalings.items().size == max(0, @readings.items().size - @length + 1)
@@ -15,6 +16,8 @@ pub type Stretches {
   claim every index, scaling in @scalings.items() {
     identical(scaling, Scaling.of(@readings.items()[index..index + @length]))
   }
+
+  claim if @newest() >= 0 { identical(@newest_shape, @at(@newest()).shape()) }
 
 pub fn Stretches.new(length: Int, history: Int) -> Stretches {
   require 2 <= length <= history
@@ -26,7 +29,11 @@ pub fn Stretches.new(length: Int, history: Int) -> Stretches {
 pub fn Stretches.push(edit self, reading: F64) {
   @readings.push(reading)
   latest = @readings.items().last_items(@length)
-  if latest.size == @length { @scalings.push(Scaling.of(latest)) }
+  if latest.size < @length { return }
+
+  scaling = Scaling.of(latest)
+  @scalings.push(scaling)
+  @newest_shape = Stretch { readings: latest, scaling }.shape()
 }
 
 // The newest stretch's index, which is negative until there's a whole one.
@@ -53,5 +60,5 @@ pub fn Stretches.distance_to(self, index: Int) -> F64 {
 
   claim identical(result, shape.between(kept[@newest()..], kept[index..index + @length]))
 
-  shape.distance(@at(@newest()), @at(index))
+  shape.distance(@newest_shape, @at(index))
 }

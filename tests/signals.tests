@@ -15,6 +15,7 @@ pub type Signal =
   | ramp
   | decay
   | last_bit
+  | settling
 
 pub fn generate(signal: Signal, size: Size, seed: Int) -> List<F64> {
   var rng = random.new(seed), readings = List<F64>(), level = 0.0, scale = 1.0
@@ -38,6 +39,8 @@ pub fn generate(signal: Signal, size: Size, seed: Int) -> List<F64> {
       :ramp => 0.1 * F64(i)
       :decay => F64(0.3).powi(i % 50) * (1.0 + 0.01 * noise)
       :last_bit => if rng.chance(0.1) { F64(0.1).nextafter(1.0) } else { 0.1 }
+      // Each blip is followed by a decay through the subnormal numbers, to 0.
+      :settling => if i % 90 == 0 { noise } else { 1e-306 * F64(0.6).powi(i % 90) }
     })
   }
 
