@@ -209,13 +209,8 @@ fn Products.is_crowded(self, stretches: Stretches, tie: F64) -> Bool {
   // At a distance, a tie is worth distance * tie of likeness. Half of that is left for rounding.
   if (2.0 * loss).sqrt() * tie / 2.0 >= @tolerance() { return false }
 
-  // Short stretches in one block aren't worth counting, unless an incident is making the ties last.
-  bar = top - @tolerance()
-  if @length < block_size and @aside.is_empty() and @peaks.count(peak => peak >= bar) < 2 {
-    return false
-  }
-
   // A search stops at the first exact repeat, however many there are.
+  bar = top - @tolerance()
   if loss <= @tolerance()
       and @contender_before(@likeness.size, bar) is some(latest)
       and stretches.distance_to(latest) <= tie {
@@ -259,7 +254,7 @@ fn Products.make_coarse(edit self, stretches: Stretches) {
   @peaks = peaks_of(@likeness, @aside)
 }
 
-fn Products.count_contenders(self, bar: F64) -> Int {
+simd fn Products.count_contenders(self, bar: F64) -> Int {
   var total = 0
   for block, peak in @peaks {
     invariant 0 <= total <= block * block_size

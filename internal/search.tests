@@ -50,6 +50,16 @@ test "however clean a cycle is, the products leave few of its repeats to compare
   expect losers < 20 * 500
 }
 
+test "a clean cycle's repeats are ruled out in a short history too" {
+  var search = Search.new(100, 400), losers = 0
+  for position, jitter in signals.generate(:noise, 500, 8) {
+    search.push(F64(position % 2) + 1e-6 * jitter)
+    if position >= 400 { losers += search.count_losers(search.nearest()) }
+  }
+
+  expect losers < 100
+}
+
 test "the products pass over flat stretches, even when the closest shape is farther than they are" {
   var search = Search.new(16, 1000)
   for position in 0..816 {

@@ -73,7 +73,8 @@ inline fn Scaling.measure(readings: [F64], prescale: F64, has_subnormal: Bool) -
 inline fn times(reading: F64, power: F64, may_be_subnormal: Bool) -> F64 {
   if not may_be_subnormal { return reading * power }
 
-  // Adding the smallest normal number to a subnormal one makes it normal, and is exact.
+  // Adding the smallest normal number to a subnormal one makes it normal, and is exact. `units` is
+  // the product in terms of that number. It's only used if it's under 1, so it may overflow.
   unit = F64.smallest_normal()
   padding = if reading.abs() < unit { unit } else { 0.0 }
   padded = reading.abs() + padding
