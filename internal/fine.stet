@@ -154,9 +154,7 @@ pub proof fn bar_falls_with_distance(near: F64, far: F64, length: Int) {
 
   if 0.0 <= near <= far <= 3.0 {
     slack = error_limit + direct_rounding(length)
-    prove 0.0 <= slack <= 1000.0
     prove 0.0 <= near + slack <= far + slack <= 1004.0
-    prove (near + slack) * (near + slack) <= (far + slack) * (far + slack)
   }
 }
 

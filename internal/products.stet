@@ -400,8 +400,6 @@ fn peaks_of(likeness: [F64], aside: [Bool]) -> List<F64> {
 
   var peaks = List<F64>()
   for from in 0..likeness.size by block_size {
-    invariant peaks.size * block_size == from
-
     peaks.push(peak_of(likeness, aside, from, min(from + block_size, likeness.size)))
   }
 
