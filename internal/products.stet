@@ -48,15 +48,18 @@ fn Slide.between(earlier: Stretch, later: Stretch) -> Slide {
 
   length = later.readings.size
   weight = (F64(length) / F64(length - 1)).sqrt()
-
-  // A tiny carry leaves nothing that matters of a product, and can be very slow to multiply by.
-  carry = later.scaling.gain_over(earlier.scaling)
   Slide {
-    leaving: weight * earlier.scaling.apply(earlier.readings[0]),
-    entering: weight * later.scaling.apply(later.readings[length - 1]),
-    carry: if carry < 1e-100 { 0.0 } else { carry },
+    leaving: unless_tiny(weight * earlier.scaling.apply(earlier.readings[0])),
+    entering: unless_tiny(weight * later.scaling.apply(later.readings[length - 1])),
+    carry: unless_tiny(later.scaling.gain_over(earlier.scaling)),
     flatness: if later.scaling.is_flat { 1.0 } else { 0.0 },
   }
+}
+
+// A factor this small leaves far less in a product than rounding does, and multiplying by it can be
+// very slow.
+fn unless_tiny(factor: F64) -> F64 {
+  if factor.abs() < 1e-100 { 0.0 } else { factor }
 }
 
 pub type Products {
