@@ -114,11 +114,11 @@ A reading takes time in proportion to the history, since running dot products ru
 
 **A cycle can be as clean as you like.** When many candidates are nearly but not exactly as close as one another, the profile changes to finer products, which take up to about half as long again. That covers a hum from a good sensor, a ramp with very slight jitter, and a very slight fault in a stream with no noise.
 
-**Tiny readings** cost what the same shapes do at an ordinary scale, down to about 2e-308. Below that, the work that depends on the length takes a few times as long, which only shows if the history is just a few lengths.
+**Tiny readings** cost what the same shapes do at an ordinary scale, down to about 2e-308. Below that, the work that depends on the length takes a few times as long, which can double the time if the history is ten lengths, and matters less in a longer one.
 
 Many incidents, or one long one, usually add a fifth to a half to the time. A stop or a start, which leaves no stretch of the right kind, takes up to about four times as long.
 
-**The worst case** is history × length, when every candidate is compared directly. At the sizes above that's about 300 to 500 µs. A single reading can cost that, as when a huge spike leaves the stretch. It can last while most candidates are almost exactly a tie closer than the precedent, or a tie farther than the closest. That takes a stream with next to no noise, whose shape has changed by less than a tie at each reading, such as a smoothed sensor in the last length or so of its decay to 0.
+**The worst case** is history × length, when every candidate is compared directly. At the sizes above that's about 300 to 500 µs. A single reading can cost that, as when a huge spike leaves the stretch. It can last while a crowd of candidates differs from the closest, or from the precedent, by almost exactly a tie. That takes a stream with next to no noise, such as a smoothed sensor in the last few thousand readings of its decay to 0.
 
 Memory is roughly 300 bytes for each reading of history, and up to 100 more while the finer products are in use. A list takes time in proportion to the history for each stretch in it.
 
