@@ -1,0 +1,3 @@
+#!/bin/sh
+# Times tiny readings through the Python build.
+exec sh test/hosts.sh tiny
