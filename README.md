@@ -44,7 +44,7 @@ Other languages get the same calls. For Python, `stet build --lib python oddest.
 - **A stretch is flat** if all of its readings are equal, and otherwise it's **shaped**. Two flat stretches are 0 apart, and a flat one is √length from any other. Any movement at all is a shape, so if an idle sensor jitters, replace its readings with a constant. That makes each rest flat, so to hear about a stop, the length must then exceed the longest normal run of equal readings.
 - **The precedent** is the closest stretch of the same kind, flat or shaped, among those in the history that end before this one starts and aren't set aside. So an idle spell doesn't cap the scores. Only if there's none of the same kind is it the latest of the other kind, with a score of exactly √length.
 - **Ties go to the latest.** Every stretch of the same kind whose distance is within 1e-9 × √length of the smallest is tied for closest. So a score can be that much over the smallest distance.
-- **The warm-up** is how many readings must come before a stretch for it to be scored, from `length` to `history - length`. The default is four lengths, or as many as fit. That may be too short. Make it at least one whole cycle plus a length, or parts of the first cycle will look new, and with an alarm level [so can every later one](#false-alerts-in-every-cycle).
+- **The warm-up** is how many readings must come before a stretch for it to be scored, from `length` to `history - length`. Stretches from the warm-up can be precedents, though they have no scores. The default is four lengths, or as many as fit. That may be too short. Make it at least one whole cycle plus a length, or parts of the first cycle will look new, and with an alarm level [so can every later one](#false-alerts-in-every-cycle).
 - **With no alarm level, a fault is only new once.** If it happens again within the history, the first time is its precedent.
 - **`oddest` is a ranking.** If nothing odd has happened, it still lists the least ordinary stretches, so look at their scores.
 - **A repeat** is a shaped stretch whose score is below √length. Exactly √length isn't one. `most_repeated` lists nothing else, so it may be short or empty.
@@ -96,7 +96,7 @@ fn main() {
 **To hear about a stop,** keep the level below √length, and make the length exceed the longest normal run of equal readings. A stop scores √length only if no candidate is flat. A stretch can't tell it from a rest that's as long, so once a flat stretch is a candidate, from a normal rest or an accepted stop, its flat stretches score 0 and no level reports them. Movement in an idle stream likewise scores √length if no candidate is shaped.
 
 **If the level proves too low or too high,** set another. It can't be taken away, and setting the same one changes nothing.
-- **Nothing earlier is judged again.** The new level starts with the stretch that ends with the next reading. Listed incidents stay listed, accepted or not as they were. The unaccepted ones go on setting stretches aside, even if their peaks are below the new level, so accept any that were false alarms, once they have closed. A fault that the old level missed is still a precedent, so a lower level won't report its repeats while it's in the history.
+- **Nothing earlier is judged again.** The new level starts with the stretch that ends with the next reading. Listed incidents stay listed, accepted or not as they were. The unaccepted ones go on setting stretches aside, even if their peaks are below the new level, so accept any that were false alarms, once they have closed. A fault that the old level missed is still a precedent, and each repeat is the next one's precedent. So a lower level won't report them for as long as each comes while the last is still in the history.
 - **The next alarming stretch is an alert.** It starts a new incident, unless it overlaps an open one. Incidents never overlap, so it then joins that one, even if it's accepted, and its `incident` isn't its own `start`. A refused level, or the one in force, is no change. Changing the level and changing it back is one.
 
 ### False alerts in every cycle
