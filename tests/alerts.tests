@@ -1,10 +1,7 @@
 // Which matches the user is told to act on.
 
-import oddest { Match, Profile }
-
-fn alerts(matches: [Match]) -> List<Int> {
-  matches.filter(found => found.is_alert).map(found => found.start)
-}
+import oddest { Profile }
+import ./helpers { alerts, fed, spans, watching }
 
 // A sawtooth with a slight wobble at 21, and the same real fault at 23 and at 43.
 const readings: List<F64> = List.filled_by(60, i => match i {
@@ -14,15 +11,7 @@ const readings: List<F64> = List.filled_by(60, i => match i {
 })
 
 // The level is too low, so the wobble raises incident 18, which is open after 23 readings.
-fn started(count: Size) -> Profile {
-  var profile = Profile.new(4, 100, 8, 0.1)
-  _ = profile.add_all(readings[..count])
-  profile
-}
-
-fn spans(profile: Profile) -> List<(Int, Int, Bool)> {
-  profile.incidents().map(incident => (incident.start, incident.end, incident.is_accepted))
-}
+fn started(count: Size) -> Profile { fed(watching(0.1), readings[..count]) }
 
 test "a fault just after a change of level is an alert, though it joins an accepted incident" {
   var profile = started(23)
@@ -32,7 +21,7 @@ test "a fault just after a change of level is an alert, though it joins an accep
   expect alerts(profile.matches()) == [18, 21]
   expect later[0].start == 20 and later[0].score.to_fixed(4) == "0.9557"
   expect later[1].score.to_fixed(4) == "1.9045" and later[1].incident == 18
-  expect spans(profile) == [(18, 26, true)]
+  expect spans(profile) == ["18 to 26, closed, accepted"]
 }
 
 test "a change of level gives an extra alert only if the next alarm joins an incident" {
@@ -41,7 +30,7 @@ test "a change of level gives an extra alert only if the next alarm joins an inc
   profile.set_alarm_level(1.0)
   _ = profile.add_all(readings[count..])
   expect alerts(profile.matches()) == expected
-  expect spans(profile) == [(18, 26, false), (41, 46, false)]
+  expect spans(profile) == ["18 to 26, closed", "41 to 46, closed"]
 }
 
 test "a refused level, or the one in force, is no change" {

@@ -1,10 +1,7 @@
 // Checks README.md's advice on watching a machine that has a cycle.
 
 import oddest { Match, Profile }
-
-fn alerts(matches: [Match]) -> List<Int> {
-  matches.filter(found => found.is_alert).map(found => found.start)
-}
+import ./helpers { alerts }
 
 const squares: List<F64> = List.filled_by(40, i => F64(i * i % 41))
 

@@ -1,45 +1,36 @@
 // How flat and shaped stretches are matched when a stream has both.
 
 import oddest { Match, Profile }
+import ./helpers { briefly, fed }
 import ./model { check_scores }
 import ./signals
 
-fn fed(length: Int, history: Int, warm_up: Int, readings: [F64]) -> Profile {
-  var profile = Profile.new(length, history, warm_up)
-  _ = profile.add_all(readings)
-  profile
-}
-
-fn briefly(matches: [Match]) -> List<Text> {
-  matches.map(found => "{found.start} is {found.score.to_fixed(4)} from {found.precedent}")
-}
-
 test "a shaped precedent is taken over a flat one, even if it's farther" {
-  profile = fed(4, 100, 4, [5.0, 5.0, 5.0, 5.0, 6.0, 7.0, 8.0, 9.0, 8.0, 7.0, 6.0])
+  profile = fed(Profile.new(4, 100, 4), [5.0, 5.0, 5.0, 5.0, 6.0, 7.0, 8.0, 9.0, 8.0, 7.0, 6.0])
   expect profile.matches()[0] == Match { start: 4, precedent: 0, score: 2.0, is_flat: false }
-  expect briefly(profile.matches()[1..])
+  expect profile.matches()[1..].map(briefly)
     == ["5 is 2.8284 from 1", "6 is 3.8121 from 1", "7 is 3.7679 from 1"]
-  expect briefly(profile.oddest(2)) == ["6 is 3.8121 from 1"]
+  expect profile.oddest(2).map(briefly) == ["6 is 3.8121 from 1"]
   expect profile.most_repeated(2).is_empty()
 }
 
 test "the latest flat stretch is the precedent once the last shaped one has left the history" {
-  kept = fed(2, 6, 2, [0.0, 1.0, 1.0, 1.0, 1.0, 0.0])
-  expect briefly(kept.matches().last_items(1)) == ["4 is 2.8284 from 0"]
+  kept = fed(Profile.new(2, 6, 2), [0.0, 1.0, 1.0, 1.0, 1.0, 0.0])
+  expect kept.matches().last_items(1).map(briefly) == ["4 is 2.8284 from 0"]
 
-  gone = fed(2, 6, 2, [0.0, 1.0, 1.0, 1.0, 1.0, 1.0, 0.0])
+  gone = fed(Profile.new(2, 6, 2), [0.0, 1.0, 1.0, 1.0, 1.0, 1.0, 0.0])
   expect gone.matches().last()
     == Match { start: 5, precedent: 3, score: F64(2).sqrt(), is_flat: false }
 }
 
 test "a tie between far shapes goes to the later one, and not to a flat stretch after both" {
-  profile = fed(2, 100, 2, [0.0, 1.0, 1.0, 2.0, 2.0, 2.0, 2.0, 1.0])
+  profile = fed(Profile.new(2, 100, 2), [0.0, 1.0, 1.0, 2.0, 2.0, 2.0, 2.0, 1.0])
   expect profile.matches()[3] == Match { start: 5, precedent: 3, score: 0.0, is_flat: true }
-  expect briefly(profile.matches()[4..]) == ["6 is 2.8284 from 2"]
+  expect profile.matches()[4..].map(briefly) == ["6 is 2.8284 from 2"]
 }
 
 test "the first flat stretch is matched with the latest shaped one" {
-  expect fed(3, 100, 3, [1.0, 2.0, 4.0, 3.0, 7.0, 7.0, 7.0]).matches().last()
+  expect fed(Profile.new(3, 100, 3), [1.0, 2.0, 4.0, 3.0, 7.0, 7.0, 7.0]).matches().last()
     == Match { start: 4, precedent: 1, score: F64(3).sqrt(), is_flat: true }
 }
 
@@ -52,8 +43,8 @@ test "how long a machine stood idle makes no difference to its later scores" (
   extra: u8,
 ) {
   work = signals.generate(:noise, 80, seed)
-  brief = fed(length, 500, length, List.filled(length - 1, 0.0) + work)
-  long = fed(length, 500, length + extra, List.filled(length - 1 + extra, 0.0) + work)
+  brief = fed(Profile.new(length, 500, length), List.filled(length - 1, 0.0) + work)
+  long = fed(Profile.new(length, 500, length + extra), List.filled(length - 1 + extra, 0.0) + work)
   expect long.matches().map(found => found.score) == brief.matches().map(found => found.score)
 }
 

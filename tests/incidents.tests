@@ -1,32 +1,7 @@
 import oddest { Match, NoSuchIncident, Profile }
+import ./helpers { briefly, fed, match_at, peaks, spans, watching }
 import ./model { check_scores }
 import ./signals { Signal }
-
-fn fed(level: F64?, readings: [F64], history: Int = 100) -> Profile {
-  var profile = Profile.new(4, history, 8, level)
-  _ = profile.add_all(readings)
-  profile
-}
-
-fn briefly(found: Match) -> Text {
-  "{found.start} is {found.score.to_fixed(4)} from {found.precedent}"
-}
-
-fn match_at(profile: Profile, start: Int) -> Match {
-  profile.matches().first_where(found => found.start == start) else panic("it isn't listed")
-}
-
-fn spans(profile: Profile) -> List<Text> {
-  profile.incidents().map(incident => {
-    state = if incident.is_open { "open" } else { "closed" }
-    verdict = if incident.is_accepted { ", accepted" } else { "" }
-    "{incident.start} to {incident.end}, {state}{verdict}"
-  })
-}
-
-fn peaks(profile: Profile) -> List<Text> {
-  profile.incidents().map(incident => briefly(incident.peak))
-}
 
 // A sawtooth with the same fault at 21 and at 41.
 fn two_faults() -> List<F64> {
@@ -53,7 +28,7 @@ test "the alarm level is checked after the other settings" {
 }
 
 test "a fault's alarming stretches make one incident" {
-  profile = fed(1.0, two_faults()[..30])
+  profile = fed(watching(1.0), two_faults()[..30])
   expect spans(profile) == ["18 to 23, closed"]
   expect profile.incidents()[0].peak == match_at(profile, 18)
   expect briefly(match_at(profile, 18)) == "18 is 2.0336 from 11"
@@ -64,32 +39,32 @@ test "a fault's alarming stretches make one incident" {
 }
 
 test "an incident is open until no stretch could join it" {
-  expect spans(fed(1.0, two_faults()[..26])) == ["18 to 23, open"]
-  expect spans(fed(1.0, two_faults()[..27])) == ["18 to 23, closed"]
+  expect spans(fed(watching(1.0), two_faults()[..26])) == ["18 to 23, open"]
+  expect spans(fed(watching(1.0), two_faults()[..27])) == ["18 to 23, closed"]
 }
 
 test "with no level there are no incidents, and a fault is its own repeat's precedent" {
-  profile = fed(none, two_faults())
+  profile = fed(watching(none), two_faults())
   expect profile.incidents().is_empty() and profile.matches().all(found => found.incident is none)
   expect match_at(profile, 22).precedent == 17
   expect briefly(match_at(profile, 38)) == "38 is 0.0000 from 18"
 }
 
 test "a score that equals the level isn't alarming" {
-  profile = fed(2.0, blips(40, [21, 27]))
+  profile = fed(watching(2.0), blips(40, [21, 27]))
   expect match_at(profile, 18).score == 2.0 and profile.incidents().is_empty()
   expect briefly(match_at(profile, 27)) == "27 is 0.0000 from 21"
 }
 
 test "an incident keeps its start and its peak until its end leaves the history" {
-  early = fed(1.9, blips(30, [21]), history: 30)
+  early = fed(watching(1.9, history: 30), blips(30, [21]))
   expect spans(early) == ["18 to 24, closed"]
-  expect fed(1.9, blips(54, [21]), history: 30).incidents() == early.incidents()
-  expect fed(1.9, blips(55, [21]), history: 30).incidents().is_empty()
+  expect fed(watching(1.9, history: 30), blips(54, [21])).incidents() == early.incidents()
+  expect fed(watching(1.9, history: 30), blips(55, [21])).incidents().is_empty()
 }
 
 test "the same fault is reported the second time too" {
-  profile = fed(1.0, two_faults())
+  profile = fed(watching(1.0), two_faults())
   expect spans(profile) == ["18 to 23, closed", "38 to 43, closed"]
   expect peaks(profile) == ["18 is 2.0336 from 11", "38 is 2.0336 from 31"]
 
@@ -98,7 +73,7 @@ test "the same fault is reported the second time too" {
 }
 
 test "if every shaped candidate is set aside, a shaped stretch takes the latest flat one left" {
-  profile = fed(1.9, blips(40, [21, 27]))
+  profile = fed(watching(1.9), blips(40, [21, 27]))
   expect spans(profile) == ["18 to 30, closed"]
   expect profile.incidents()[0].peak
     == Match { start: 27, precedent: 14, score: 2.0, is_flat: false, incident: 18 }
@@ -108,7 +83,7 @@ test "if every shaped candidate is set aside, a shaped stretch takes the latest 
 }
 
 test "incidents that meet without overlapping stay apart" {
-  var profile = fed(1.9, blips(32, [21, 28]))
+  var profile = fed(watching(1.9), blips(32, [21, 28]))
   expect spans(profile) == ["18 to 24, closed", "25 to 31, open"]
   expect profile.add(0.0)?.precedent == 14
 }
@@ -119,7 +94,7 @@ fn stoppage() -> List<F64> {
 }
 
 test "a change that fills the history becomes normal" {
-  var profile = fed(1.0, stoppage()[..31], history: 16)
+  var profile = fed(watching(1.0, history: 16), stoppage()[..31])
   expect spans(profile) == ["19 to 30, open"]
   peak = Match { start: 27, precedent: 15, score: 2.0, is_flat: true, incident: 19 }
   expect profile.incidents()[0].peak == peak
@@ -135,7 +110,7 @@ test "a change that fills the history becomes normal" {
 }
 
 test "an accepted fault is normal the next time" {
-  var profile = fed(1.0, two_faults()[..30])
+  var profile = fed(watching(1.0), two_faults()[..30])
   first = match_at(profile, 18)
   start = each(19, -1, Int.min_value(), Int.max_value())
   expect profile.accept(start) fails NoSuchIncident { .. }
@@ -149,7 +124,7 @@ test "an accepted fault is normal the next time" {
 }
 
 fn precedent_after_accepting(starts: [Int]) -> Int? {
-  var profile = fed(1.9, blips(32, [21, 28]))
+  var profile = fed(watching(1.9), blips(32, [21, 28]))
   for start in starts { profile.accept(start) }
   profile.add(0.0)?.precedent
 }
@@ -162,9 +137,9 @@ test "a stretch that touches two incidents stays aside until both are accepted" 
 
 test "alarming stretches still join an open incident that's accepted" {
   reversal = List.filled_by(44, i => F64(if i < 20 { i % 4 } else { 3 - i % 4 }))
-  expect spans(fed(1.0, reversal)) == ["19 to 43, open"]
+  expect spans(fed(watching(1.0), reversal)) == ["19 to 43, open"]
 
-  var profile = fed(1.0, reversal[..25])
+  var profile = fed(watching(1.0), reversal[..25])
   profile.accept(19)
   _ = profile.add_all(reversal[25..])
   expect briefly(match_at(profile, 22)) == "22 is 1.6144 from 17"
@@ -174,16 +149,16 @@ test "alarming stretches still join an open incident that's accepted" {
 }
 
 test "the lists still draw on stretches that are set aside" {
-  expect fed(1.0, two_faults()).oddest(2).map(found => found.start) == [38, 18]
+  expect fed(watching(1.0), two_faults()).oddest(2).map(found => found.start) == [38, 18]
 
-  profile = fed(1.0, two_faults()[..27])
+  profile = fed(watching(1.0), two_faults()[..27])
   expect spans(profile) == ["18 to 23, closed"]
   expect profile.most_repeated(1).map(briefly) == ["23 is 0.0000 from 13"]
 }
 
 // Starts with one level, and sets another after `count` of the readings.
 fn releveled(first: F64?, count: Size, second: F64, readings: [F64]) -> Profile {
-  var profile = fed(first, readings[..count])
+  var profile = fed(watching(first), readings[..count])
   profile.set_alarm_level(second)
   _ = profile.add_all(readings[count..])
   profile
@@ -197,7 +172,7 @@ fn expect_same_answers(a: Profile, b: Profile) {
 
 test "a level that's set before the first fault is as good as one from the start" {
   profile = releveled(none, each(0, 5, 20), 1.0, two_faults())
-  expect_same_answers(profile, fed(1.0, two_faults()))
+  expect_same_answers(profile, fed(watching(1.0), two_faults()))
   expect spans(profile) == ["18 to 23, closed", "38 to 43, closed"]
 }
 
@@ -242,13 +217,13 @@ test "a score that equals the new level isn't alarming" {
 
 test "a level that's refused changes nothing" {
   level = each(some(1.0), none)
-  var profile = fed(level, two_faults()[..30])
+  var profile = fed(watching(level), two_faults()[..30])
   for bad in [-0.1, 4.0, F64.nan(), F64.infinity()] {
     expect profile.set_alarm_level(bad) fails :alarm_level_out_of_range
   }
 
   _ = profile.add_all(two_faults()[30..])
-  expect_same_answers(profile, fed(level, two_faults()))
+  expect_same_answers(profile, fed(watching(level), two_faults()))
 }
 
 test "levels at either end of the range can be set before any reading" {
@@ -260,12 +235,15 @@ test "levels at either end of the range can be set before any reading" {
 }
 
 test "setting the level that a profile already has changes nothing" {
-  expect_same_answers(releveled(1.0, each(20..30), 1.0, two_faults()), fed(1.0, two_faults()))
+  expect_same_answers(
+    releveled(1.0, each(20..30), 1.0, two_faults()),
+    fed(watching(1.0), two_faults()),
+  )
   expect releveled(0.0, 0, -0.0, []).alarm_level?.bits() == 0
 }
 
 test "an accepted fault stays normal under a new level" {
-  var profile = fed(1.0, two_faults()[..30])
+  var profile = fed(watching(1.0), two_faults()[..30])
   profile.accept(18)
   profile.set_alarm_level(0.4)
   _ = profile.add_all(two_faults()[30..])
@@ -274,7 +252,7 @@ test "an accepted fault stays normal under a new level" {
 
 test "the first alarm after a change of level starts an incident, if it overlaps none" {
   readings = blips(32, [21, 28])
-  expect spans(fed(1.9, readings[..25])) == ["18 to 24, open"]
+  expect spans(fed(watching(1.9), readings[..25])) == ["18 to 24, open"]
 
   profile = releveled(1.9, 25, 1.5, readings)
   expect spans(profile) == ["18 to 24, closed", "25 to 31, open"]
@@ -282,7 +260,7 @@ test "the first alarm after a change of level starts an incident, if it overlaps
 }
 
 test "the first alarm after a change of level joins an incident that it overlaps" {
-  var profile = fed(1.0, two_faults()[..24])
+  var profile = fed(watching(1.0), two_faults()[..24])
   is_accepted = each(false, true)
   if is_accepted { profile.accept(18) }
   profile.set_alarm_level(0.4)

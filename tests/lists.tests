@@ -1,13 +1,8 @@
 import math { tau }
 import oddest { Match, Profile }
 import random
+import ./helpers { fed }
 import ./signals { Signal }
-
-fn fed(length: Int, history: Int, readings: [F64]) -> Profile {
-  var profile = Profile.new(length, history)
-  _ = profile.add_all(readings)
-  profile
-}
 
 // A noisy cycle of 20 readings, which runs at double speed from 300 to 320 and stays in range.
 fn cycle_with_fault(size: Size) -> List<F64> {
@@ -19,20 +14,20 @@ fn cycle_with_fault(size: Size) -> List<F64> {
 }
 
 test "a misshapen cycle tops the list, until it leaves the history" {
-  worst = fed(20, 200, cycle_with_fault(450)).oddest(3)
+  worst = fed(Profile.new(20, 200), cycle_with_fault(450)).oddest(3)
   expect worst.size == 3 and 280 < worst[0].start < 320 and worst[0].score > 4.0
-  expect fed(20, 200, cycle_with_fault(520)).oddest(1)[0].score < 0.5
+  expect fed(Profile.new(20, 200), cycle_with_fault(520)).oddest(1)[0].score < 0.5
 }
 
 test "an exact repeat tops the other list, and an idle spell doesn't" {
   noise = signals.generate(:noise, 100, 1)
-  profile = fed(10, 500, noise + noise[30..40] + List.filled(50, 2.0))
+  profile = fed(Profile.new(10, 500), noise + noise[30..40] + List.filled(50, 2.0))
   expect profile.most_repeated(1)
     == [Match { start: 100, precedent: 30, score: 0.0, is_flat: false }]
 }
 
 test "a stream that's all flat has no repeats, and only oddities that score 0" {
-  profile = fed(2, 8, [5.0; 12])
+  profile = fed(Profile.new(2, 8), [5.0; 12])
   expect profile.most_repeated(9).is_empty()
   expect profile.oddest(9).map(found => (found.start, found.score))
     == [(10, 0.0), (8, 0.0), (6, 0.0)]
@@ -48,10 +43,11 @@ test "a bad fault is listed above a later, milder one, with or without an idle s
     readings[i] = 0.3 * readings[i] + if i % 4 < 2 { 0.5 } else { -0.5 }
   }
 
-  expect fed(20, 400, readings).oddest(2).map(found => found.start < 250) == [true, false]
+  expect fed(Profile.new(20, 400), readings).oddest(2).map(found => found.start < 250)
+    == [true, false]
 
   for i in 0..20 { readings[i] = 0.0 }
-  worst = fed(20, 400, readings).oddest(2)
+  worst = fed(Profile.new(20, 400), readings).oddest(2)
   expect worst.map(found => (found.start, found.precedent)) == [(202, 2), (300, 19)]
   expect worst.map(found => found.score.to_fixed(4)) == ["6.0965", "4.9253"]
 }
@@ -59,33 +55,33 @@ test "a bad fault is listed above a later, milder one, with or without an idle s
 test "a blip is only a repeat the second time" {
   var readings = List.filled(60, 0.0)
   readings[40] = 1.0
-  once = fed(4, 100, readings)
+  once = fed(Profile.new(4, 100), readings)
   expect once.oddest(1) == [Match { start: 40, precedent: 36, score: 2.0, is_flat: false }]
   expect once.most_repeated(5).is_empty()
 
   readings[50] = 1.0
-  expect fed(4, 100, readings).most_repeated(5)
+  expect fed(Profile.new(4, 100), readings).most_repeated(5)
     == [Match { start: 50, precedent: 40, score: 0.0, is_flat: false }]
 }
 
 test "a repeat has to score below the square root of the length" {
-  near = fed(4, 8, [1.0, 2.0, 3.0, 4.0, 2.0, 1.0, 4.0, 3.0])
+  near = fed(Profile.new(4, 8), [1.0, 2.0, 3.0, 4.0, 2.0, 1.0, 4.0, 3.0])
   expect near.matches().map(found => (found.start, found.score.to_fixed(4))) == [(4, "1.7889")]
   expect near.most_repeated(1) == near.matches()
 
-  far = fed(4, 8, [1.0, 2.0, 3.0, 4.0, 1.0, 3.0, 4.0, 2.0])
+  far = fed(Profile.new(4, 8), [1.0, 2.0, 3.0, 4.0, 1.0, 3.0, 4.0, 2.0])
   expect far.matches().map(found => (found.start, found.score.to_fixed(4))) == [(4, "2.1909")]
   expect far.most_repeated(1).is_empty() and far.oddest(1) == far.matches()
 }
 
 test "the lists are empty until the warm-up is over" {
   readings = signals.generate(:noise, 25, 1)
-  early = fed(5, 100, readings[..each(0..25)])
+  early = fed(Profile.new(5, 100), readings[..each(0..25)])
   expect early.matches().is_empty()
     and early.oddest(3).is_empty()
     and early.most_repeated(3).is_empty()
 
-  ready = fed(5, 100, readings)
+  ready = fed(Profile.new(5, 100), readings)
   expect ready.oddest(3).map(found => found.start) == [20]
   expect ready.most_repeated(3).map(found => found.start) == [20]
 }
