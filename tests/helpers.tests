@@ -5,6 +5,9 @@ import oddest { Match, Profile }
 // A profile with the settings that most of the worked examples share.
 pub fn watching(level: F64?, history: Int = 100) -> Profile { Profile.new(4, history, 8, level) }
 
+// From 0 to just under twice the square root of the length, with exactly half of that among them.
+pub fn level_at(step: u8, length: Int) -> F64 { F64(step % 16) / 8.0 * F64(length).sqrt() }
+
 pub fn fed(take profile: Profile, readings: [F64]) -> Profile {
   _ = profile.add_all(readings)
   profile

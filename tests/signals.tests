@@ -1,4 +1,4 @@
-// Streams that are hard on running dot products.
+// Streams for the tests, most of which are hard on running dot products.
 
 import random
 
@@ -51,4 +51,24 @@ pub fn generate(signal: Signal, size: Size, seed: Int) -> List<F64> {
 // equally far from one that holds it.
 pub fn bumped_hum(size: Size, bump: F64, level: F64 = 0.0) -> List<F64> {
   List.filled_by(size, i => level + F64(i % 2) + if i == size - 100 { bump } else { 0.0 })
+}
+
+// A sawtooth with the same fault at 21 and at 41.
+pub fn two_faults() -> List<F64> {
+  List.filled_by(60, i => if i == 21 or i == 41 { 9.0 } else { F64(i % 5) })
+}
+
+pub fn blips(size: Size, positions: [Int]) -> List<F64> {
+  List.filled_by(size, i => if positions.has(i) { 1.0 } else { 0.0 })
+}
+
+// A sawtooth, or an idle stream if the period is 1, with a bad reading after each wait.
+pub fn faulty(period: Int, faults: [(u8, i8)]) -> List<F64> {
+  var readings = List<F64>()
+  for (wait, height) in faults {
+    for _ in 0..wait % 30 { readings.push(F64(readings.size % period)) }
+    readings.push(F64(height % 4))
+  }
+
+  readings
 }
