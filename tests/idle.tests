@@ -34,6 +34,12 @@ test "the first flat stretch is matched with the latest shaped one" {
     == Match { start: 4, precedent: 1, score: F64(3).sqrt(), is_flat: true }
 }
 
+test "0 and -0 by turns are flat, and raise no alert at a level of 0" {
+  readings = List.filled_by(8, i => if i % 2 == 0 { 0.0 } else { -0.0 })
+  expect fed(Profile.new(4, 100, 4, 0.0), readings).matches()
+    == [Match { start: 4, precedent: 0, score: 0.0, is_flat: true, is_alert: false }]
+}
+
 type Length = Int where 2 <= it <= 20
 
 // The shorter wait is one reading too short to make a flat stretch.

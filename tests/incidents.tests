@@ -1,9 +1,9 @@
 // How alarming stretches make incidents, and what those set aside.
 
-import oddest { Match, NoSuchIncident }
-import ./helpers { briefly, fed, level_at, match_at, peaks, spans, watching }
+import oddest { Match, NoSuchIncident, Profile }
+import ./helpers { alerts, briefly, fed, level_at, match_at, peaks, spans, watching }
 import ./model { check_scores }
-import ./signals { Signal, blips, faulty, two_faults }
+import ./signals { Signal, blips, faulty, reversal, two_faults }
 
 test "a fault's alarming stretches make one incident" {
   profile = fed(watching(1.0), two_faults()[..30])
@@ -50,6 +50,13 @@ test "the same fault is reported the second time too" {
   expect match_at(profile, 22).precedent == 12
 }
 
+test "faults are reported in the same way among the smallest floats" {
+  profile = fed(watching(1.0), two_faults().map(reading => reading * 5e-324))
+  expect profile.matches().filter(found => found.is_alert).map(briefly)
+    == ["18 is 2.0336 from 11", "38 is 2.0336 from 31"]
+  expect spans(profile) == ["18 to 23, closed", "38 to 43, closed"]
+}
+
 test "if every shaped candidate is set aside, a shaped stretch takes the latest flat one left" {
   profile = fed(watching(1.9), blips(40, [21, 27]))
   expect spans(profile) == ["18 to 30, closed"]
@@ -87,6 +94,13 @@ test "a change that fills the history becomes normal" {
   expect profile.accept(19) fails NoSuchIncident { start: 19 }
 }
 
+test "an incident that starts as the earlier ones are accepted is unaccepted" {
+  profile = fed(Profile.new(2, 5, 2, 1.0), [0.0, 0.0, 0.0, 1.0, 1.0, 0.0])
+  expect briefly(match_at(profile, 4)) == "4 is 2.8284 from 2"
+  expect alerts(profile.matches()) == [2, 4]
+  expect spans(profile) == ["2 to 3, closed, accepted", "4 to 5, open"]
+}
+
 test "an accepted fault is normal the next time" {
   var profile = fed(watching(1.0), two_faults()[..30])
   first = match_at(profile, 18)
@@ -99,6 +113,19 @@ test "an accepted fault is normal the next time" {
   _ = profile.add_all(two_faults()[30..])
   expect briefly(match_at(profile, 38)) == "38 is 0.0000 from 18"
   expect spans(profile) == ["18 to 23, closed, accepted"] and match_at(profile, 18) == first
+}
+
+test "a second stop is an alert too, unless the first was accepted" {
+  readings = List.filled_by(80, i => if 20 <= i < 30 or 50 <= i < 60 { 7.0 } else { F64(i % 5) })
+  unaccepted = fed(watching(1.0), readings)
+  expect alerts(unaccepted.matches()) == [19, 49]
+  expect match_at(unaccepted, 50).score == 2.0 and match_at(unaccepted, 50).precedent == 45
+
+  var accepted = fed(watching(1.0), readings[..40])
+  accepted.accept(19)
+  _ = accepted.add_all(readings[40..])
+  expect alerts(accepted.matches()) == [19]
+  expect match_at(accepted, 50).score == 0.0 and match_at(accepted, 50).precedent == 26
 }
 
 fn precedent_after_accepting(starts: [Int]) -> Int? {
@@ -114,12 +141,11 @@ test "a stretch that touches two incidents stays aside until both are accepted" 
 }
 
 test "alarming stretches still join an open incident that's accepted" {
-  reversal = List.filled_by(44, i => F64(if i < 20 { i % 4 } else { 3 - i % 4 }))
-  expect spans(fed(watching(1.0), reversal)) == ["19 to 43, open"]
+  expect spans(fed(watching(1.0), reversal())) == ["19 to 43, open"]
 
-  var profile = fed(watching(1.0), reversal[..25])
+  var profile = fed(watching(1.0), reversal()[..25])
   profile.accept(19)
-  _ = profile.add_all(reversal[25..])
+  _ = profile.add_all(reversal()[25..])
   expect briefly(match_at(profile, 22)) == "22 is 1.6144 from 17"
   expect match_at(profile, 22).incident == 19
   expect briefly(match_at(profile, 24)) == "24 is 0.0000 from 20"

@@ -1,9 +1,9 @@
 // Setting and changing the alarm level, and the alerts that follow a change.
 
-import oddest { Profile }
+import oddest { NotFinite, Profile }
 import ./helpers { alerts, briefly, fed, level_at, match_at, peaks, spans, watching }
 import ./model { check_scores }
-import ./signals { Signal, blips, faulty, two_faults }
+import ./signals { Signal, blips, faulty, reversal, two_faults }
 
 test "an alarm level is from 0 to below twice the square root of the length" {
   level = each(0.0, 3.99)
@@ -60,6 +60,19 @@ test "a lower level judges nothing again" {
   expect spans(profile) == ["18 to 23, closed", "38 to 44, closed"]
   expect match_at(profile, each(21, 41)).score.to_fixed(4) == "0.4645"
   expect match_at(profile, 21).incident is none and match_at(profile, 41).incident == 38
+}
+
+test "a missed fault goes unreported for as long as each repeat has the last in the history" {
+  readings = List.filled_by(700, i => {
+    if (21 <= i <= 401 and i % 20 == 1) or i == 601 { 9.0 } else { F64(i % 5) }
+  })
+
+  var profile = fed(watching(3.0), readings[..30])
+  expect alerts(profile.matches()).is_empty()
+  profile.set_alarm_level(1.0)
+  later = profile.add_all(readings[30..])
+  expect later.filter(found => found.start == 398).map(briefly) == ["398 is 0.0000 from 378"]
+  expect later.filter(found => found.is_alert).map(briefly) == ["598 is 2.0336 from 591"]
 }
 
 test "a new level starts with the stretch that ends with the next reading" {
@@ -178,6 +191,24 @@ test "changing the level and changing it back is a change" {
   profile.set_alarm_level(0.1)
   _ = profile.add_all(wobbly[23..])
   expect alerts(profile.matches()) == [18, 20, 40]
+}
+
+test "each change of level gives an alert, even within one incident" {
+  var profile = releveled(1.0, 28, 0.9, reversal()[..36])
+  profile.set_alarm_level(0.8)
+  _ = profile.add_all(reversal()[36..])
+  expect alerts(profile.matches()) == [19, 25, 33]
+  expect match_at(profile, each(19, 25, 33)).incident == 19
+  expect spans(profile) == ["19 to 43, open"]
+}
+
+test "a refused batch or an empty one doesn't use up the alert after a change of level" {
+  var profile = fed(watching(1.0), reversal()[..28])
+  profile.set_alarm_level(0.9)
+  expect profile.add_all([9.0, F64.nan()]) fails NotFinite { position: 29 }
+  expect profile.add_all([]).is_empty()
+  _ = profile.add_all(reversal()[28..])
+  expect alerts(profile.matches()) == [19, 25]
 }
 
 type Length = Int where 2 <= it <= 6

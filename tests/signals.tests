@@ -58,6 +58,11 @@ pub fn two_faults() -> List<F64> {
   List.filled_by(60, i => if i == 21 or i == 41 { 9.0 } else { F64(i % 5) })
 }
 
+// A sawtooth that rises until 20, and falls from then on.
+pub fn reversal() -> List<F64> {
+  List.filled_by(44, i => F64(if i < 20 { i % 4 } else { 3 - i % 4 }))
+}
+
 pub fn blips(size: Size, positions: [Int]) -> List<F64> {
   List.filled_by(size, i => if positions.has(i) { 1.0 } else { 0.0 })
 }
