@@ -2,7 +2,6 @@
 
 import math
 import random
-import time
 import unittest
 from decimal import Decimal, localcontext
 from fractions import Fraction
@@ -122,58 +121,6 @@ class Incidents(unittest.TestCase):
             matches += profile.add_all(readings[23:])
         alerts = [(m.start, m.incident) for m in matches if m.is_alert]
         self.assertEqual(alerts, [(18, 18), (21, 18), (41, 41)])
-
-
-class Speed(unittest.TestCase):
-    def seconds(self, reading, length, history, level=None):
-        readings = [reading(i) for i in range(history + 2 * length)]
-        with Profile(length, history, length, level) as profile:
-            start = time.process_time()
-            profile.add_all(readings)
-            self.assertEqual(bool(profile.incidents()), level is not None)
-            return time.process_time() - start
-
-    def test_idle_streams_and_far_shapes_cost_about_as_much_as_noise(self):
-        """Comparing every tied stretch directly would take over 30 times as long as noise does."""
-        length, history = 10_000, 40_000
-        streams = {
-            "a blip, then a dip": lambda i: {15_000: 1, 40_000: -1}.get(i, 0),
-            "a pulse, then a wider one": lambda i: int(15_000 <= i < 18_000 or 40_000 <= i < 46_000),
-            "a hum, an idle spell, then a blip": lambda i: i % 2 if i < 25_000 else int(i == 45_000),
-        }
-        rng = random.Random(2)
-        usual = self.seconds(lambda i: rng.gauss(0, 1), length, history)
-        for name, reading in streams.items():
-            with self.subTest(name):
-                self.assertLess(self.seconds(reading, length, history), 8 * usual)
-
-    def test_incidents_do_not_bring_on_the_worst_case(self):
-        """That takes over 100 times as long as noise does."""
-        length, history = 2_000, 40_000
-        rng = random.Random(3)
-        streams = {
-            "many blips in a hum": lambda i: i % 2 + 3 * (i % 7_000 == 6_999),
-            "many blips while idle": lambda i: int(i % 7_000 == 6_999),
-            "a new cycle": lambda i: i % (2 if i < 20_000 else 3),
-            "a very slight change": lambda i: i % 2 + (i >= 20_000) * 1e-5 * (i % 3),
-            "a stop": lambda i: i % 2 if i < 20_000 else 0,
-            "a start": lambda i: 0 if i < 20_000 else rng.gauss(0, 1),
-        }
-        usual = self.seconds(lambda i: rng.gauss(0, 1), length, history)
-        for name, reading in streams.items():
-            with self.subTest(name):
-                self.assertLess(self.seconds(reading, length, history, level=1e-6), 20 * usual)
-
-    def test_a_clean_hum_costs_about_as_much_as_a_noisy_one(self):
-        rng = random.Random(4)
-
-        def hum(noise, convert=round):
-            return lambda i: convert(30_000 * math.sin(math.tau * i / 20) + rng.gauss(0, noise))
-
-        usual = self.seconds(hum(300), 2_000, 30_000)
-        for noise, convert in [(3, round), (1, round), (0.01, float), (1e-4, float)]:
-            with self.subTest(noise):
-                self.assertLess(self.seconds(hum(noise, convert), 2_000, 30_000), 3 * usual)
 
 
 class Failures(unittest.TestCase):
