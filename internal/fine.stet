@@ -1,17 +1,18 @@
 // A finer way to slide the running products, for streams with crowds of nearly equal candidates.
 //
 // The dot product of two close shapes is near 1, with too few digits left to give their distance.
-// So here a pair's likeness is 1 less, which is -distance^2 / 2, and it's only ever changed by
-// terms that are as small as the distance is. That tells distances apart to well within a tie,
-// however small they are, but takes up to half as long again.
+// So here a pair's likeness is never turned into a dot product, and it's only ever changed by terms
+// that are as small as the distance is. That tells distances apart to well within a tie, however
+// small they are, but takes up to half as long again.
 
 import cpu/simd512
+import ./pair { likeness_at }
 import ./recent { Recent, are_in_step }
 import ./shape { Scaling, Stretch }
 
 // The most that a product's error may move its distance. It's under half a tie, so that a search
 // can see that no tied candidate is closer, without comparing each one directly.
-const error_limit = 4e-10
+const drift_limit = 4e-10
 
 // A shape is made of two parts at right angles: how far the reading at one end stands out from the
 // rest, and the shape of the rest. Its tilt is the angle by which it leans toward the first. These
@@ -89,7 +90,7 @@ pub fn Tilts.push(edit self, earlier: Stretch, later: Stretch) {
   @entering_cosine.push(entering.cosine)
 
   ends = scaling.apply(readings[0]).abs() + scaling.apply(readings[last]).abs()
-  @rounding = rounding_at(readings.size, ends)
+  @rounding = rounding_at(readings.size, ends) / 2.0
 }
 
 // Slides the pairs in the block that starts at `from` along by one reading, given every stretch's
@@ -130,21 +131,21 @@ pub simd fn Tilts.slide(
   trusted == likeness.size
 }
 
-// An error is in the squared distance. It moves the distance by at most error / distance, and by at
-// most its own square root. This is false for a NaN or an infinite error.
+// An error moves the distance by at most 2 * error / distance, and by at most the square root of
+// twice itself. This is false for a NaN or an infinite error.
 pub inline fn is_trusted(likeness: F64, error: F64) -> Bool {
-  error < error_limit * rough_distance(likeness)
+  error < drift_limit / 2.0 * rough_distance(likeness)
 }
 
 // The error of a product that has just come from a direct comparison.
 pub fn fresh_error(likeness: F64, length: Int) -> F64 {
-  direct_rounding(length) * rough_distance(likeness)
+  direct_rounding(length) / 2.0 * rough_distance(likeness)
 }
 
 // A pair that's nearer than this by direct comparison, which has its own error, has at least this
 // likeness.
 pub fn bar_for(distance: F64, length: Int) -> F64 {
-  likeness_at(distance + (error_limit + direct_rounding(length)))
+  likeness_at(distance + (drift_limit + direct_rounding(length)))
 }
 
 pub proof fn bar_falls_with_distance(near: F64, far: F64, length: Int) {
@@ -153,23 +154,22 @@ pub proof fn bar_falls_with_distance(near: F64, far: F64, length: Int) {
   claim if 0.0 <= near <= far <= 3.0 { bar_for(near, length) >= bar_for(far, length) }
 
   if 0.0 <= near <= far <= 3.0 {
-    slack = error_limit + direct_rounding(length)
+    slack = drift_limit + direct_rounding(length)
     prove 0.0 <= near + slack <= far + slack <= 1004.0
   }
 }
 
-pub fn likeness_at(distance: F64) -> F64 { -(distance * distance) / 2.0 }
-
 // A product's distance, to a few digits, and never under the limit.
 inline fn rough_distance(likeness: F64) -> F64 {
   squared = -2.0 * likeness
-  least = error_limit * error_limit
+  least = drift_limit * drift_limit
   F64(F32(if squared < least { least } else { squared }).sqrt())
 }
 
-// The rounding in the terms for a shape's first and last items, whose sizes add up to `ends`. One
-// has just entered a product, and the other is the next to leave. The three parts are for the
-// slide's own arithmetic, the shape's mean and its scale, whose sums are split 32 ways.
+// How far a distance may be moved by rounding in the terms for a shape's first and last items,
+// whose sizes add up to `ends`. One has just entered a product, and the other is the next to leave.
+// The three parts are for the slide's own arithmetic, the shape's mean and its scale, whose sums
+// are split 32 ways.
 fn rounding_at(length: Int, ends: F64) -> F64 {
   F64.epsilon() * (32.0 + F64(length).sqrt() / 8.0 + ends * F64(length) / 16.0)
 }

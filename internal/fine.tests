@@ -31,7 +31,7 @@ fn check_pair(earlier: [F64], newest: [F64]) {
 
     distance = shape.distance(a.shape(), b)
     allowed = errors[0] + fresh_error(likeness[0], length)
-    expect (-2.0 * likeness[0]).is_near(distance * distance, allowed)
+    expect likeness[0].is_near(-distance * distance / 2.0, allowed)
     expect not is_kept or likeness[0] >= bar_for(distance, length)
   }
 }

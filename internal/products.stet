@@ -6,23 +6,17 @@
 // forever, and magnify them when a spike leaves a stretch. So each product has an estimate of its
 // error beside it, and is worked out afresh when that gets too large.
 //
-// What's stored is the pair's likeness, 1 - distance^2 / 2. That's the dot product itself, or 1 if
-// both are flat. If just one is flat, it's `mixed_likeness` instead.
-//
 // Such products are coarse. While they'd leave a crowd of candidates too near one another to tell
 // apart, they're replaced by fine ones, which fine.stet describes.
 
 import ./fine { Tilts }
+import ./pair { direct_likeness, likeness_at, mixed_likeness }
 import ./recent { Recent, are_in_step }
-import ./shape { Shape, Stretch }
+import ./shape { Stretch }
 import ./stretches { Stretches }
 
-// Errors are counted in units of the most that one slide adds, apart from rescaling.
-const error_limit = 65536.0
-
-// This is well below the -1 of opposite shapes, so a search passes over candidates of the other
-// kind as quickly as it does distant ones.
-const mixed_likeness = -2.0
+// A product is trusted until its error is that of this many slides.
+const trusted_slides = 65536.0
 
 // Starting a direct comparison costs about as much as comparing this many readings.
 const comparison_overhead = 32
@@ -168,12 +162,14 @@ pub fn Products.advance(edit self, stretches: Stretches, aside: [Bool] = []) {
       flatness: @flatness.items()[from..to],
     }
 
-    if @tilts is some(tilts) {
-      if not tilts.slide(edit @likeness[from..to], edit @errors[from..to], @carry.items(), from) {
-        refresh_finely(edit @likeness[from..to], edit @errors[from..to], stretches, from)
-      }
-    } else if not slide(edit @likeness[from..to], edit @errors[from..to], newest, earlier) {
-      refresh(edit @likeness[from..to], edit @errors[from..to], stretches, from)
+    are_trusted = if @tilts is some(tilts) {
+      tilts.slide(edit @likeness[from..to], edit @errors[from..to], @carry.items(), from)
+    } else {
+      slide(edit @likeness[from..to], edit @errors[from..to], newest, earlier, error_unit(@length))
+    }
+
+    if not are_trusted {
+      refresh(edit @likeness[from..to], edit @errors[from..to], stretches, from, @tilts is not none)
     }
 
     @peaks.push(peak_of(@likeness, @aside, from, to))
@@ -206,8 +202,8 @@ fn Products.is_crowded(self, stretches: Stretches, tie: F64) -> Bool {
   require @likeness.size <= stretches.newest()
 
   top = highest(@peaks)
-  loss = if @tilts is none { 1.0 - top } else { -top }
-  if not (loss < 1.0 - mixed_likeness) { return false }
+  loss = -top
+  if not (top > mixed_likeness) { return false }
 
   // At a distance, a tie is worth distance * tie of likeness. Half of that is left for rounding.
   if (2.0 * loss).sqrt() * tie / 2.0 >= @tolerance() { return false }
@@ -235,12 +231,8 @@ fn Products.make_fine(edit self, stretches: Stretches) {
   }
 
   @tilts = tilts
-  for i in 0..@likeness.size {
-    @likeness[i] -= 1.0
-    @errors[i] = 2.0 * (@errors[i] + fresh_error(@length)) * error_unit(@length)
-  }
-
-  refresh_finely(edit @likeness, edit @errors, stretches, 0)
+  for edit error in @errors { error += fresh_error(@length) }
+  refresh(edit @likeness, edit @errors, stretches, 0, is_fine: true)
   @peaks = peaks_of(@likeness, @aside)
 }
 
@@ -249,11 +241,11 @@ fn Products.make_coarse(edit self, stretches: Stretches) {
 
   @tilts = none
   for i in 0..@likeness.size {
-    @likeness[i] = max(@likeness[i] + 1.0, mixed_likeness)
-    @errors[i] = @errors[i] / 2.0 / error_unit(@length) + fresh_error(@length)
+    @likeness[i] = max(@likeness[i], mixed_likeness)
+    @errors[i] += fresh_error(@length)
   }
 
-  refresh(edit @likeness, edit @errors, stretches, 0)
+  refresh(edit @likeness, edit @errors, stretches, 0, is_fine: false)
   @peaks = peaks_of(@likeness, @aside)
 }
 
@@ -323,57 +315,50 @@ pub proof fn bar_falls_with_distance(products: Products, near: F64, far: F64) {
 }
 
 // How far a coarse likeness may be from that of a direct comparison, which has its own error.
-fn Products.tolerance(self) -> F64 { (error_limit + fresh_error(@length)) * error_unit(@length) }
+fn Products.tolerance(self) -> F64 { trusted_slides * error_unit(@length) + fresh_error(@length) }
 
+// The most that one slide adds to a product's error, apart from rescaling.
 fn error_unit(length: Int) -> F64 { F64.epsilon() * (8.0 + F64(length).sqrt()) }
 
-fn likeness_at(distance: F64) -> F64 { 1.0 - distance * distance / 2.0 }
-
-// Works out afresh each product that can't be trusted, in the block that starts at
-// `from`.
-fn refresh(edit likeness: [F64], edit errors: [F64], stretches: Stretches, from: Size) {
+// Works out afresh each product that can't be trusted, in the block that starts at `from`.
+fn refresh(
+  edit likeness: [F64],
+  edit errors: [F64],
+  stretches: Stretches,
+  from: Size,
+  is_fine: Bool,
+) {
   require errors.size == likeness.size, from + likeness.size <= stretches.newest()
 
+  length = stretches.length
+  unit = error_unit(length)
   for i in 0..likeness.size {
-    if is_trusted(errors[i]) { continue }
-    likeness[i] = fresh_likeness(stretches.newest_shape, stretches.at(from + i))
-    errors[i] = fresh_error(stretches.length)
-  }
-}
-
-fn refresh_finely(edit likeness: [F64], edit errors: [F64], stretches: Stretches, from: Size) {
-  require errors.size == likeness.size, from + likeness.size <= stretches.newest()
-
-  for i in 0..likeness.size {
-    if fine.is_trusted(likeness[i], errors[i]) { continue }
-    likeness[i] = if stretches.is_same_kind(from + i) {
-      fine.likeness_at(stretches.distance_to(from + i))
-    } else {
-      mixed_likeness - 1.0
+    if if is_fine { fine.is_trusted(likeness[i], errors[i]) } else { is_trusted(errors[i], unit) } {
+      continue
     }
 
-    errors[i] = fine.fresh_error(likeness[i], stretches.length)
+    likeness[i] = direct_likeness(stretches.newest_shape, stretches.at(from + i))
+    errors[i] = if is_fine { fine.fresh_error(likeness[i], length) } else { fresh_error(length) }
   }
-}
-
-fn fresh_likeness(a: Shape, b: Stretch) -> F64 {
-  require a.is_flat() or a.items.size == b.readings.size
-
-  if a.is_flat() != b.scaling.is_flat { return mixed_likeness }
-  likeness_at(shape.distance(a, b))
 }
 
 // The error of a product that has just come from a direct comparison.
-fn fresh_error(length: Int) -> F64 { F64(length).sqrt() }
+fn fresh_error(length: Int) -> F64 { F64(length).sqrt() * error_unit(length) }
 
 // This is false for a NaN.
-inline fn is_trusted(error: F64) -> Bool { error <= error_limit }
+inline fn is_trusted(error: F64, unit: F64) -> Bool { error <= trusted_slides * unit }
 
 data Slides { leaving: [F64], entering: [F64], carry: [F64], flatness: [F64] }
 
 // Slides each pair along by one reading. Returns whether all of their products can still be
 // trusted.
-simd fn slide(edit likeness: [F64], edit errors: [F64], newest: Slide, earlier: Slides) -> Bool {
+simd fn slide(
+  edit likeness: [F64],
+  edit errors: [F64],
+  newest: Slide,
+  earlier: Slides,
+  unit: F64,
+) -> Bool {
   require errors.size == likeness.size
   require earlier.leaving.size == likeness.size, earlier.entering.size == likeness.size
   require earlier.carry.size == likeness.size, earlier.flatness.size == likeness.size
@@ -382,13 +367,18 @@ simd fn slide(edit likeness: [F64], edit errors: [F64], newest: Slide, earlier: 
   for i in 0..likeness.size {
     // After a flat stretch the carry is 0, which also clears that pair's offset.
     carry = newest.carry * earlier.carry[i]
-    shared_part = (likeness[i] - newest.leaving * earlier.leaving[i]) * carry
-    offset = if earlier.flatness[i] == newest.flatness { newest.flatness } else { mixed_likeness }
+    shared_part = (likeness[i] + 1.0 - newest.leaving * earlier.leaving[i]) * carry
+    offset = if earlier.flatness[i] == newest.flatness {
+      newest.flatness - 1.0
+    } else {
+      mixed_likeness
+    }
+
     likeness[i] = shared_part + newest.entering * earlier.entering[i] + offset
 
-    error = (errors[i] + 1.0) * carry + 1.0
+    error = (errors[i] + unit) * carry + unit
     errors[i] = error
-    untrusted |= Int(not is_trusted(error))
+    untrusted |= Int(not is_trusted(error, unit))
   }
 
   untrusted == 0

@@ -6,15 +6,14 @@ import ./shape { Scaling }
 fn Products.check(self, likeness: F64, error: F64, newest: Stretch, earlier: Stretch) {
   if @tilts is not none { return @check_fine(likeness, error, newest, earlier) }
 
-  allowed = error * error_unit(@length)
-  expect allowed <= @tolerance()
+  expect error <= @tolerance()
   if newest.scaling.is_flat != earlier.scaling.is_flat {
     expect likeness == mixed_likeness
     return
   }
 
   distance = shape.distance(newest.shape(), earlier)
-  expect likeness.is_near(1.0 - distance * distance / 2.0, allowed)
+  expect likeness.is_near(-distance * distance / 2.0, error)
 
   // The search must never rule out a candidate at its own distance.
   expect likeness >= @bar_for(distance)
@@ -23,12 +22,12 @@ fn Products.check(self, likeness: F64, error: F64, newest: Stretch, earlier: Str
 fn Products.check_fine(self, likeness: F64, error: F64, newest: Stretch, earlier: Stretch) {
   expect fine.is_trusted(likeness, error)
   if newest.scaling.is_flat != earlier.scaling.is_flat {
-    expect likeness <= mixed_likeness - 1.0
+    expect likeness <= mixed_likeness
     return
   }
 
   distance = shape.distance(newest.shape(), earlier)
-  expect (-2.0 * likeness).is_near(distance * distance, error)
+  expect likeness.is_near(-distance * distance / 2.0, error)
   expect likeness >= @bar_for(distance)
 }
 
@@ -88,22 +87,28 @@ fn check_pair(pattern: Pattern, length: Int, lag: Int) {
   products = Products.new(length, length + 1)
 
   var earlier = stretch_of(readings[..length]), newest = stretch_of(readings[lag..lag + length])
-  var likeness = [fresh_likeness(newest.shape(), earlier)], errors = [fresh_error(length)]
+  var likeness = [direct_likeness(newest.shape(), earlier)], errors = [fresh_error(length)]
   for start in 1..=pair_steps {
     next_earlier = stretch_of(readings[start..start + length])
     next_newest = stretch_of(readings[lag + start..lag + start + length])
     step = Slide.between(earlier, next_earlier)
-    is_kept = slide(edit likeness, edit errors, Slide.between(newest, next_newest), Slides {
-      leaving: [step.leaving],
-      entering: [step.entering],
-      carry: [step.carry],
-      flatness: [step.flatness],
-    })
+    is_kept = slide(
+      edit likeness,
+      edit errors,
+      Slide.between(newest, next_newest),
+      Slides {
+        leaving: [step.leaving],
+        entering: [step.entering],
+        carry: [step.carry],
+        flatness: [step.flatness],
+      },
+      error_unit(length),
+    )
 
     earlier = next_earlier
     newest = next_newest
     if not is_kept {
-      likeness = [fresh_likeness(newest.shape(), earlier)]
+      likeness = [direct_likeness(newest.shape(), earlier)]
       errors = [fresh_error(length)]
     }
 
@@ -136,9 +141,8 @@ test "an ordinary stream needs no direct comparisons once its pairs have started
     if stretches.newest() < 0 { continue }
     products.advance(stretches)
 
-    // A fresh product's error is exactly the square root of the length.
     is_new_pair = 31 <= position < 55
-    expect products.errors.count(error => error == 4.0) == Int(is_new_pair)
+    expect products.errors.count(error => error == fresh_error(16)) == Int(is_new_pair)
   }
 
   expect products.likeness.size == 24
