@@ -6,7 +6,7 @@
 // small they are, but takes up to half as long again.
 
 import cpu/simd512
-import ./pair { likeness_at }
+import ./pair { carry_between, likeness_at }
 import ./recent { Recent, are_in_step }
 import ./shape { Scaling, Stretch }
 
@@ -51,10 +51,11 @@ pub type Tilts {
   leaving_cosine: Recent<F64>,
   entering_sine: Recent<F64>,
   entering_cosine: Recent<F64>,
+  carry: Recent<F64>,
   // What a slide onto the newest stretch adds to a product's error, for each unit of distance.
   rounding: F64 = 0.0,
 }
-  claim are_in_step(@leaving_cosine, @leaving_sine)
+  claim are_in_step(@leaving_cosine, @leaving_sine) and are_in_step(@carry, @leaving_sine)
   claim are_in_step(@entering_sine, @leaving_sine) and are_in_step(@entering_cosine, @leaving_sine)
 
 pub spec fn Tilts.capacity(self) -> Int { @leaving_sine.capacity }
@@ -70,6 +71,7 @@ pub fn Tilts.new(capacity: Int) -> Tilts {
     leaving_cosine: Recent.new(capacity),
     entering_sine: Recent.new(capacity),
     entering_cosine: Recent.new(capacity),
+    carry: Recent.new(capacity),
   }
 }
 
@@ -88,25 +90,21 @@ pub fn Tilts.push(edit self, earlier: Stretch, later: Stretch) {
   @leaving_cosine.push(leaving.cosine)
   @entering_sine.push(entering.sine)
   @entering_cosine.push(entering.cosine)
+  @carry.push(carry_between(earlier, later))
 
   ends = scaling.apply(readings[0]).abs() + scaling.apply(readings[last]).abs()
   @rounding = rounding_at(readings.size, ends) / 2.0
 }
 
-// Slides the pairs in the block that starts at `from` along by one reading, given every stretch's
-// carry. Returns whether all of their products can still be trusted.
-pub simd fn Tilts.slide(
-  self,
-  edit likeness: [F64],
-  edit errors: [F64],
-  carries: [F64],
-  from: Size,
-) -> Bool {
-  require errors.size == likeness.size, from + likeness.size < carries.size
+// Slides the pairs in the block that starts at `from` along by one reading. Returns whether all of
+// their products can still be trusted.
+pub simd fn Tilts.slide(self, edit likeness: [F64], edit errors: [F64], from: Size) -> Bool {
+  require errors.size == likeness.size
 
-  proved require carries.size == @stretch_count()
+  proved require from + likeness.size < @stretch_count()
 
   simd512.enable()
+  carries = @carry.items()
   newest = carries.size - 1
   leaving = Tilt { sine: @leaving_sine.items()[newest], cosine: @leaving_cosine.items()[newest] }
   entering = Tilt { sine: @entering_sine.items()[newest], cosine: @entering_cosine.items()[newest] }

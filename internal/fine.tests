@@ -19,8 +19,7 @@ fn check_pair(earlier: [F64], newest: [F64]) {
     next_b = stretch_at(newest, start)
     tilts.push(a, next_a)
     tilts.push(b, next_b)
-    carries = [next_a.scaling.gain_over(a.scaling), next_b.scaling.gain_over(b.scaling)]
-    is_kept = tilts.slide(edit likeness, edit errors, carries, 0)
+    is_kept = tilts.slide(edit likeness, edit errors, 0)
 
     a = next_a
     b = next_b

@@ -1,4 +1,4 @@
-// What a running product holds for a pair of stretches.
+// What a running product holds for a pair of stretches, whether it's coarse or fine.
 //
 // A pair's likeness is -distance^2 / 2, which for two shapes is their dot product less 1. It runs
 // from 0 if they're the same to -2 if they're opposite. A product's error is an estimate of how far
@@ -17,4 +17,16 @@ pub fn direct_likeness(a: Shape, b: Stretch) -> F64 {
 
   if a.is_flat() != b.scaling.is_flat { return mixed_likeness }
   likeness_at(shape.distance(a, b))
+}
+
+// What rescales the readings that a stretch shares with the one before it, or 0 if either is flat.
+// It can overflow, which forces a fresh product.
+pub fn carry_between(earlier: Stretch, later: Stretch) -> F64 {
+  unless_tiny(later.scaling.gain_over(earlier.scaling))
+}
+
+// A factor this small leaves far less in a product than rounding does, and multiplying by it can be
+// very slow.
+pub fn unless_tiny(factor: F64) -> F64 {
+  if factor.abs() < 1e-100 { 0.0 } else { factor }
 }

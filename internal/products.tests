@@ -1,12 +1,15 @@
 import /tests/patterns { Pattern }
 import /tests/signals { Signal }
-import ./shape { Scaling }
+import ./pair { direct_likeness }
+import ./shape { Scaling, Stretch }
+
+fn Products.is_fine(self) -> Bool { @grain is :fine(_) }
 
 // The search is only right if this holds, and its own tests would notice only in a near tie.
 fn Products.check(self, likeness: F64, error: F64, newest: Stretch, earlier: Stretch) {
-  if @tilts is not none { return @check_fine(likeness, error, newest, earlier) }
+  if @is_fine() { return @check_fine(likeness, error, newest, earlier) }
 
-  expect error <= @tolerance()
+  expect error <= coarse.tolerance(@length)
   if newest.scaling.is_flat != earlier.scaling.is_flat {
     expect likeness == mixed_likeness
     return
@@ -31,21 +34,20 @@ fn Products.check_fine(self, likeness: F64, error: F64, newest: Stretch, earlier
   expect likeness >= @bar_for(distance)
 }
 
-type Grain = coarse | fine | by_turns
+type Schedule = coarse | fine | by_turns
 
 // Checks every product after every reading, in a history that has room for that many candidates.
 fn check_products(readings: [F64], length: Int, candidates: Int) {
   var stretches = Stretches.new(length, 2 * length + candidates - 1)
   var products = Products.new(length, length + candidates)
-  grain = each(Grain.all)
+  schedule = each(Schedule.all)
   for position, reading in readings {
     stretches.push(reading)
     if stretches.newest() < 0 { continue }
     products.advance(stretches)
 
-    wants_fine = grain is :fine or (grain is :by_turns and position / 17 % 2 == 1)
-    if wants_fine and products.tilts is none { products.make_fine(stretches) }
-    if not wants_fine and products.tilts is not none { products.make_coarse(stretches) }
+    wants_fine = schedule is :fine or (schedule is :by_turns and position / 17 % 2 == 1)
+    if wants_fine != products.is_fine() { products.change_grain(stretches) }
 
     expect products.likeness.size == max(0, stretches.newest() - length + 1)
     newest = stretches.at(stretches.newest())
@@ -87,33 +89,24 @@ fn check_pair(pattern: Pattern, length: Int, lag: Int) {
   products = Products.new(length, length + 1)
 
   var earlier = stretch_of(readings[..length]), newest = stretch_of(readings[lag..lag + length])
-  var likeness = [direct_likeness(newest.shape(), earlier)], errors = [fresh_error(length)]
+  var likeness = [direct_likeness(newest.shape(), earlier)], errors = [coarse.fresh_error(length)]
+  var slides = Slides.new(length, 2)
   for start in 1..=pair_steps {
     next_earlier = stretch_of(readings[start..start + length])
     next_newest = stretch_of(readings[lag + start..lag + start + length])
-    step = Slide.between(earlier, next_earlier)
-    is_kept = slide(
-      edit likeness,
-      edit errors,
-      Slide.between(newest, next_newest),
-      Slides {
-        leaving: [step.leaving],
-        entering: [step.entering],
-        carry: [step.carry],
-        flatness: [step.flatness],
-      },
-      error_unit(length),
-    )
+    slides.push(earlier, next_earlier)
+    slides.push(newest, next_newest)
+    is_kept = slides.slide(edit likeness, edit errors, 0)
 
     earlier = next_earlier
     newest = next_newest
     if not is_kept {
       likeness = [direct_likeness(newest.shape(), earlier)]
-      errors = [fresh_error(length)]
+      errors = [coarse.fresh_error(length)]
     }
 
     // At these lengths, direct comparison can round by more than the product has.
-    products.check(likeness[0], errors[0] + fresh_error(length), newest, earlier)
+    products.check(likeness[0], errors[0] + coarse.fresh_error(length), newest, earlier)
   }
 }
 
@@ -142,7 +135,7 @@ test "an ordinary stream needs no direct comparisons once its pairs have started
     products.advance(stretches)
 
     is_new_pair = 31 <= position < 55
-    expect products.errors.count(error => error == fresh_error(16)) == Int(is_new_pair)
+    expect products.errors.count(error => error == coarse.fresh_error(16)) == Int(is_new_pair)
   }
 
   expect products.likeness.size == 24
@@ -154,8 +147,8 @@ test "the estimate holds when a crowd of ties has made the products fine" {
     stretches.push(reading)
     if stretches.newest() < 0 { continue }
     products.advance(stretches)
-    products.sharpen(stretches, 1e-9)
-    crowded += Int(products.is_crowded(stretches, 1e-9) and products.tilts is not none)
+    products.choose_grain(stretches, 1e-9)
+    crowded += Int(products.is_crowded(stretches, 1e-9) and products.is_fine())
 
     newest = stretches.at(stretches.newest())
     for index, likeness in products.likeness {
@@ -173,7 +166,7 @@ test "the products are fine from the start of a crowd until a few lengths later,
     stretches.push(F64(position % 2) + if position == 500 { 0.01 } else { 0.0 })
     if stretches.newest() < 0 { continue }
     products.advance(stretches)
-    products.sharpen(stretches, 1e-9)
-    expect (products.tilts is not none) == (500 <= position <= 788)
+    products.choose_grain(stretches, 1e-9)
+    expect products.is_fine() == (500 <= position <= 788)
   }
 }

@@ -13,7 +13,7 @@ const tie = 1e-9
 
 pub type Search { stretches: Stretches, products: Products }
   claim 2 <= @length() <= @history() / 2
-  claim @products.length == @length() and @products.capacity() == @history() - @length() + 1
+  claim @products.length == @length() and @products.capacity == @history() - @length() + 1
   claim @products.stretch_count() == max(0, @stretches.newest() + 1)
 
 // An earlier stretch's index in the history, and its distance from the newest.
@@ -43,7 +43,7 @@ pub fn Search.push(edit self, reading: F64, aside: [Bool] = []) {
   @stretches.push(reading)
   if @stretches.newest() < 0 { return }
   @products.advance(@stretches, aside)
-  @products.sharpen(@stretches, tie)
+  @products.choose_grain(@stretches, tie)
 }
 
 // Looks among the stretches that end before the newest one starts, and returns the latest that's
