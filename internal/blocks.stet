@@ -85,7 +85,7 @@ fn peak_of(likeness: [F64], aside: [Bool], from: Size, to: Size) -> F64 {
   highest(remaining(likeness[from..to], aside[from..to]))
 }
 
-// A whole block, with minus infinity wherever it has no candidate or one that's set aside.
+// A whole block, with minus infinity wherever it has no candidate.
 simd fn remaining(likeness: [F64], aside: [Bool]) -> [F64; block_size] {
   require aside.size == likeness.size, likeness.size <= block_size
 

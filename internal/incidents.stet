@@ -1,4 +1,4 @@
-// Groups alarming stretches into incidents, and keeps track of the candidates that they set aside.
+// Groups alarming stretches into incidents, and keeps track of the stretches that they set aside.
 
 import ../oddest { Incident, Match, NoSuchIncident, belongs_to, is_alarming, is_set_aside }
 
@@ -12,8 +12,8 @@ pub type Incidents {
   pub readonly next: Int,
   // The incidents that end in the history, oldest first.
   pub readonly listed: List<Incident> = [],
-  // Whether each candidate of the next stretch is set aside, oldest first. It's empty while nothing
-  // is listed, so that a healthy stream doesn't pay for it.
+  // Whether each stretch that ends before the next one is set aside, oldest first. It's empty while
+  // nothing is listed, so that a healthy stream doesn't pay for it.
   pub readonly aside: List<Bool> = [],
   // Every alarming match that has been returned. It's only for claims, and takes no memory.
   pub readonly alarms: ProofOnly<List<Match>> = proof_only([]),

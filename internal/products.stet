@@ -1,5 +1,5 @@
-// Running dot products between the newest stretch's shape and that of each candidate, which is any
-// stretch in the history that ends before the newest one starts.
+// Running dot products between the newest stretch's shape and that of each earlier stretch. The
+// earlier stretches that aren't set aside are the candidates.
 //
 // When a reading arrives, each pair of stretches slides along by one, which takes the same time
 // whatever the length. That would carry rounding errors forward forever, and magnify them when a
@@ -25,13 +25,13 @@ pub type Products {
   // The number of stretches in a full history.
   pub readonly capacity: Int,
   grain: Grain,
-  // These have an item for each candidate, oldest first.
+  // These have an item for each earlier stretch, oldest first.
   likeness: List<F64> = [],
   errors: List<F64> = [],
-  // Whether each candidate is set aside, or empty if none is. Its product still slides, since the
+  // Whether each one is set aside, or empty if none is. Its product still slides, since the
   // same pair moves on to other stretches.
   pub readonly aside: List<Bool> = [],
-  // The highest likeness in each block, of the candidates that aren't set aside.
+  // The highest likeness of the candidates in each block.
   peaks: List<F64> = [],
   // How many readings are left before `choose_grain` looks again.
   wait: Int = 0,
@@ -58,7 +58,7 @@ pub spec fn Products.reaches(self, index: Int, bar: F64) -> Bool {
 // direct comparison gives, and neither is a NaN. This is all that the search needs of the products.
 // It's tested, and not proved.
 pub spec fn Products.are_sound(self, stretches: Stretches) -> Bool {
-  every index in 0..=stretches.newest() - @length {
+  every index in 0..stretches.earlier_count() {
     if stretches.is_same_kind(index) and not @is_set_aside(index) {
       @reaches(index, @bar_for(stretches.distance_to(index)))
     }
@@ -75,9 +75,10 @@ pub fn Products.new(length: Int, capacity: Int) -> Products {
 
 // Moves on to the newest stretch. It has to be called once for each stretch.
 pub fn Products.advance(edit self, stretches: Stretches, aside: [Bool] = []) {
-  require aside.is_empty() or aside.size == stretches.newest() - @length + 1
+  require aside.is_empty() or aside.size == stretches.earlier_count()
 
   proved require stretches.newest() == min(@stretch_count(), @capacity - 1)
+  proved require stretches.length == @length
 
   claim @length == old @length and @capacity == old @capacity
   claim @stretch_count() == stretches.newest() + 1 and identical(@aside, aside)
@@ -85,8 +86,8 @@ pub fn Products.advance(edit self, stretches: Stretches, aside: [Bool] = []) {
   @grain.push(stretches, stretches.newest())
 
   // Until the history is full, the oldest stretch makes a new pair, with no product to slide.
-  candidates = max(0, stretches.newest() + 1 - @length)
-  if @likeness.size < candidates {
+  count = stretches.earlier_count()
+  if @likeness.size < count {
     @likeness.insert(0, 0.0)
     @errors.insert(0, F64.nan())
   }
@@ -94,8 +95,8 @@ pub fn Products.advance(edit self, stretches: Stretches, aside: [Bool] = []) {
   @aside.clear()
   @aside.extend(aside)
   @peaks.clear()
-  for from in 0..candidates by block_size {
-    to = min(from + block_size, candidates)
+  for from in 0..count by block_size {
+    to = min(from + block_size, count)
     if not @grain.slide(edit @likeness[from..to], edit @errors[from..to], from) {
       @grain.refresh(edit @likeness[from..to], edit @errors[from..to], stretches, from)
     }
@@ -119,7 +120,7 @@ pub fn Products.choose_grain(edit self, stretches: Stretches, tie: F64) {
   } else if @is_crowded(stretches, tie) {
     if @grain is :coarse(_) { @change_grain(stretches) }
 
-    // A change can cost a direct comparison of every candidate, so it mustn't come often.
+    // A change can cost a direct comparison of every pair, so it mustn't come often.
     @wait = 4 * (comparison_overhead + @length)
   } else if @grain is :fine(_) {
     @change_grain(stretches)
@@ -146,7 +147,7 @@ fn Products.is_crowded(self, stretches: Stretches, tie: F64) -> Bool {
     return false
   }
 
-  // A search may make two comparisons anyway. For each candidate, a fine product costs about as
+  // A search may make two comparisons anyway. For each pair, a fine product costs about as
   // much extra as comparing two readings does.
   comparing = F64(@count_contenders(bar) - 2) * (F64(comparison_overhead) + F64(@length))
   comparing > 2.0 * F64(@likeness.size)

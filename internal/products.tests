@@ -36,10 +36,10 @@ fn Products.check_fine(self, likeness: F64, error: F64, newest: Stretch, earlier
 
 type Schedule = coarse | fine | by_turns
 
-// Checks every product after every reading, in a history that has room for that many candidates.
-fn check_products(readings: [F64], length: Int, candidates: Int) {
-  var stretches = Stretches.new(length, 2 * length + candidates - 1)
-  var products = Products.new(length, length + candidates)
+// Checks every product after every reading, in a history that has room for that many pairs.
+fn check_products(readings: [F64], length: Int, pairs: Int) {
+  var stretches = Stretches.new(length, 2 * length + pairs - 1)
+  var products = Products.new(length, length + pairs)
   schedule = each(Schedule.all)
   for position, reading in readings {
     stretches.push(reading)

@@ -1,7 +1,7 @@
-// Keeps the history, and finds the earlier stretch that's closest to the newest one.
+// Keeps the history, and finds the candidate that's closest to the newest stretch.
 //
-// A stretch's kind is flat or shaped. Only candidates of the newest one's kind compete, and only
-// if they aren't set aside.
+// A candidate is an earlier stretch that isn't set aside. Only those of the newest one's kind, flat
+// or shaped, compete.
 
 import ./products { Products }
 import ./recent { latest }
@@ -16,7 +16,7 @@ pub type Search { stretches: Stretches, products: Products }
   claim @products.length == @length() and @products.capacity == @history() - @length() + 1
   claim @products.stretch_count() == max(0, @stretches.newest() + 1)
 
-// An earlier stretch's index in the history, and its distance from the newest.
+// A candidate's index in the history, and its distance from the newest stretch.
 pub data Candidate { index: Int, distance: F64 }
 
 pub fn Search.new(length: Int, history: Int) -> Search {
@@ -30,7 +30,7 @@ pub fn Search.new(length: Int, history: Int) -> Search {
   }
 }
 
-// The reading has to be finite. `aside` says which of the new stretch's candidates are set aside,
+// The reading has to be finite. `aside` says which of the earlier stretches will then be set aside,
 // and may be empty if none is.
 pub fn Search.push(edit self, reading: F64, aside: [Bool] = []) {
   proved require aside.is_empty()
@@ -46,31 +46,29 @@ pub fn Search.push(edit self, reading: F64, aside: [Bool] = []) {
   @products.choose_grain(@stretches, tie)
 }
 
-// Looks among the stretches that end before the newest one starts, and returns the latest that's
-// tied with the closest. If none is of its kind, they're all equally far, and it returns the
-// latest. Any that are set aside are left out, and one has to remain.
+// Returns the latest candidate that's tied with the closest. If none is of the newest stretch's
+// kind, they're all equally far, and it returns the latest.
 //
 // The running products only rule candidates out. Those that they can't tell apart are compared
 // directly, so a score never has a product's rounding in it.
 pub fn Search.nearest(self) -> Candidate {
-  require @stretches.newest() >= @stretches.length
+  require @earlier_count() > 0
 
   proved require @has_candidate()
 
-  claim 0 <= result.index <= @stretches.newest() - @length()
+  claim 0 <= result.index < @earlier_count()
   claim identical(result.distance, @distance_to(result.index))
   claim @keeps_to_its_kind(result)
   claim if @is_sound() { @is_nearest(result) }
 
-  candidates = @stretches.newest() - @stretches.length + 1
-  likeliest = @likeliest() else return @compare(@latest_remaining())
-  var best = @latest_tied_with(likeliest, candidates)
+  likeliest = @likeliest() else return @compare(@latest_candidate())
+  var best = @latest_tied_with(likeliest, @earlier_count())
   spec var strongest = likeliest.index
 
   // Every later candidate has lost, so `best` wins unless an earlier one beats it by over a tie.
   var end = best.index
   while best.distance > tie {
-    invariant 0 <= end <= best.index < candidates and 0 <= strongest < candidates
+    invariant 0 <= end <= best.index < @earlier_count() and 0 <= strongest < @earlier_count()
     invariant identical(best.distance, @distance_to(best.index))
     invariant @competes(best.index) and @competes(strongest)
     invariant if @is_sound() { @is_unbeaten_from(end, best) }
@@ -82,7 +80,7 @@ pub fn Search.nearest(self) -> Candidate {
     end = rival.index
     if rival.distance + 3.0 * tie < best.distance {
       // None of those in between beat `best`, so they're all too far to be tied with this one.
-      prove every other in end + 1..candidates {
+      prove every other in end + 1..@earlier_count() {
         if @is_sound() and @competes(other) { rival.distance + tie < @distance_to(other) }
       } by {
         wide_win_has_no_ties(rival.distance, best.distance, @distance_to(other))
@@ -100,13 +98,13 @@ pub fn Search.nearest(self) -> Candidate {
   best
 }
 
-fn Search.latest_remaining(self) -> Int {
+fn Search.latest_candidate(self) -> Int {
   proved require @has_candidate()
 
-  claim 0 <= result < @candidates() and not @is_set_aside(result)
-  claim every later in result + 1..@candidates() { @is_set_aside(later) }
+  claim 0 <= result < @earlier_count() and not @is_set_aside(result)
+  claim every later in result + 1..@earlier_count() { @is_set_aside(later) }
 
-  var index = @stretches.newest() - @stretches.length
+  var index = @earlier_count() - 1
   while @products.is_set_aside(index) {
     decreases index
 
@@ -119,22 +117,22 @@ fn Search.latest_remaining(self) -> Int {
 // A candidate to start from, or none if none competes. That's settled by the stretches
 // themselves, so it doesn't depend on the products' error estimate.
 fn Search.likeliest(self) -> Candidate? {
-  require @stretches.newest() >= @stretches.length
+  require @earlier_count() > 0
 
   proved require @has_candidate()
 
   claim if result is some(first) {
-    0 <= first.index < @candidates()
+    0 <= first.index < @earlier_count()
       and identical(first.distance, @distance_to(first.index))
       and @competes(first.index)
   } else {
-    every index in 0..@candidates() { not @competes(index) }
+    every index in 0..@earlier_count() { not @competes(index) }
   }
 
   likeliest = @products.likeliest()
   if @is_eligible(likeliest) { return @compare(likeliest) }
 
-  for index in 0..=@stretches.newest() - @stretches.length {
+  for index in 0..@earlier_count() {
     if @is_eligible(index) { return @compare(index) }
   }
 
@@ -143,7 +141,7 @@ fn Search.likeliest(self) -> Candidate? {
 
 // The latest candidate before `end` that beats `best` by over a tie.
 fn Search.rival_before(self, end: Int, best: Candidate) -> Candidate? {
-  require 0 <= end <= @stretches.newest() - @stretches.length + 1
+  require 0 <= end <= @earlier_count()
 
   claim if result is some(rival) {
     0 <= rival.index < end
@@ -183,7 +181,7 @@ fn Search.rival_before(self, end: Int, best: Candidate) -> Candidate? {
 
 // The latest candidate before `end` that `rival` doesn't beat by over a tie, which may be `rival`.
 fn Search.latest_tied_with(self, rival: Candidate, end: Int) -> Candidate {
-  require 0 <= rival.index < end <= @stretches.newest() - @stretches.length + 1
+  require 0 <= rival.index < end <= @earlier_count()
 
   proved require identical(rival.distance, @distance_to(rival.index)), @competes(rival.index)
 
@@ -214,7 +212,7 @@ fn Search.latest_tied_with(self, rival: Candidate, end: Int) -> Candidate {
 // The latest candidate before `end` that competes, and that the products can't show to be
 // farther than `reach`.
 fn Search.contender_before(self, end: Int, reach: F64) -> Int? {
-  require 0 <= end <= @stretches.newest() - @stretches.length + 1
+  require 0 <= end <= @earlier_count()
 
   claim if result is some(index) { 0 <= index < end }
   claim if result is some(index) { @competes(index) }
@@ -263,6 +261,8 @@ fn Search.compare(self, index: Int) -> Candidate {
 // The history, oldest first.
 pub fn Search.readings(self) -> [F64] { @stretches.readings.items() }
 
+pub fn Search.earlier_count(self) -> Int { @stretches.earlier_count() }
+
 pub fn Search.is_newest_flat(self) -> Bool {
   require @stretches.newest() >= 0
 
@@ -278,7 +278,7 @@ pub spec fn Search.aside(self) -> [Bool] { @products.aside }
 pub spec fn Search.is_set_aside(self, index: Int) -> Bool { @aside().get(index) == true }
 
 pub spec fn Search.has_candidate(self) -> Bool {
-  any index in 0..@candidates() { not @is_set_aside(index) }
+  any index in 0..@earlier_count() { not @is_set_aside(index) }
 }
 
 pub spec fn Search.distance_to(self, index: Int) -> F64 {
@@ -305,7 +305,7 @@ pub spec fn Search.is_sound(self) -> Bool {
   opaque
 
   claim if result {
-    every index in 0..@candidates() {
+    every index in 0..@earlier_count() {
       if @competes(index) { 0.0 <= @distance_to(index) <= 2.0 }
     }
   }
@@ -313,15 +313,13 @@ pub spec fn Search.is_sound(self) -> Bool {
   @products.are_sound(@stretches)
 }
 
-pub spec fn Search.candidates(self) -> Int { @readings().size - 2 * @length() + 1 }
-
 pub spec fn Search.keeps_to_its_kind(self, best: Candidate) -> Bool {
-  require 0 <= best.index < @candidates()
+  require 0 <= best.index < @earlier_count()
 
   @competes(best.index)
     or (not @is_set_aside(best.index)
-      and (every later in best.index + 1..@candidates() { @is_set_aside(later) })
-      and every index in 0..@candidates() { not @competes(index) })
+      and (every later in best.index + 1..@earlier_count() { @is_set_aside(later) })
+      and every index in 0..@earlier_count() { not @competes(index) })
 }
 
 // Of the candidates that compete, none beats this one by over a tie, and one does beat all of the
@@ -330,19 +328,19 @@ pub spec fn Search.is_nearest(self, best: Candidate) -> Bool {
   require best.index >= 0
 
   @is_unbeaten_from(0, best)
-    and any rival in 0..@candidates() { @beats_all_from(best.index + 1, rival) }
+    and any rival in 0..@earlier_count() { @beats_all_from(best.index + 1, rival) }
 }
 
 spec fn Search.is_unbeaten_from(self, from: Int, best: Candidate) -> Bool {
   require from >= 0
 
-  every other in from..@candidates() { @withstands(best, other) }
+  every other in from..@earlier_count() { @withstands(best, other) }
 }
 
 spec fn Search.beats_all_from(self, from: Int, rival: Int) -> Bool {
-  require from >= 0, 0 <= rival < @candidates()
+  require from >= 0, 0 <= rival < @earlier_count()
 
-  every other in from..@candidates() {
+  every other in from..@earlier_count() {
     if @competes(other) {
       @competes(rival) and @distance_to(rival) + tie < @distance_to(other)
     }
@@ -350,13 +348,13 @@ spec fn Search.beats_all_from(self, from: Int, rival: Int) -> Bool {
 }
 
 spec fn Search.withstands(self, best: Candidate, other: Int) -> Bool {
-  require 0 <= other < @candidates()
+  require 0 <= other < @earlier_count()
 
   not @competes(other) or best.distance <= @distance_to(other) + tie
 }
 
 spec fn Search.is_out_of_reach(self, index: Int, reach: F64) -> Bool {
-  require 0 <= index < @candidates()
+  require 0 <= index < @earlier_count()
 
   not @competes(index) or reach < @distance_to(index)
 }

@@ -16,18 +16,17 @@ test "on an ordinary stream, the products rule out every candidate but the close
   var search = Search.new(length, 2 * length + 600)
   for reading in signals.generate(each(Signal.noise, :walk, :high_level), 2 * length + 700, 7) {
     search.push(reading)
-    candidates = search.stretches.newest() - length + 1
-    if candidates <= 0 { continue }
+    if search.earlier_count() == 0 { continue }
 
     best = search.nearest()
-    expect search.contender_before(candidates, best.distance + tie) == best.index
+    expect search.contender_before(search.earlier_count(), best.distance + tie) == best.index
     expect search.contender_before(best.index, best.distance + tie) is none
   }
 }
 
 // How many candidates have to be compared directly, only to find that they don't beat `best`.
 fn Search.count_losers(self, best: Candidate) -> Int {
-  var total = 0, end = @stretches.newest() - @stretches.length + 1
+  var total = 0, end = @earlier_count()
   while @contender_before(end, best.distance - tie) is some(index) and best.distance > tie {
     total += Int(index != best.index)
     end = index
@@ -86,13 +85,13 @@ test "a crowd of equally distant stretches isn't compared one by one" {
   }
 }
 
-// Sets aside the candidates from index `first` on, in a history that isn't full yet.
+// Sets aside the stretches from index `first` on, in a history that isn't full yet.
 fn Search.push_setting_aside(edit self, reading: F64, first: Int) {
-  candidates = max(0, @stretches.newest() + 2 - @stretches.length)
-  @push(reading, List.filled_by(candidates, index => index >= first))
+  count = max(0, @stretches.newest() + 2 - @stretches.length)
+  @push(reading, List.filled_by(count, index => index >= first))
 }
 
-test "the products pass over closer candidates that are set aside" {
+test "the products pass over closer stretches that are set aside" {
   var search = Search.new(16, 2000)
   for position, reading in signals.generate(:noise, 400, 1)
       + signals.generate(:exact_cycle, 600, 1) {
@@ -107,7 +106,7 @@ test "the products pass over closer candidates that are set aside" {
   }
 }
 
-test "a crowd of ties isn't compared one by one when closer candidates are set aside" {
+test "a crowd of ties isn't compared one by one when closer stretches are set aside" {
   // The shorter hum fits in one block of candidates.
   hum = each(350, 800)
   var search = Search.new(100, 2000)

@@ -39,6 +39,12 @@ pub fn Stretches.push(edit self, reading: F64) {
 // The newest stretch's index, which is negative until there's a whole one.
 pub fn Stretches.newest(self) -> Int { @readings.items().size - @length }
 
+// The earlier stretches are those that end before the newest one starts. Their indexes run from 0
+// to just below this.
+pub fn Stretches.earlier_count(self) -> Int {
+  if @newest() < @length { 0 } else { @newest() - @length + 1 }
+}
+
 pub fn Stretches.at(self, index: Int) -> Stretch {
   require 0 <= index <= @newest()
 

@@ -44,8 +44,8 @@ proof fn nearest_is_closest(
   spec oldest = stream.size - search.readings().size
 
   require identical(search.readings(), latest(stream, search.history()))
-  require 0 <= nearest.index < search.candidates()
-  require every index in 0..search.candidates() {
+  require 0 <= nearest.index < search.earlier_count()
+  require every index in 0..search.earlier_count() {
     search.is_set_aside(index) == is_set_aside(oldest + index, listed, length)
   }
 
@@ -60,7 +60,7 @@ proof fn nearest_is_closest(
     is_closest(found, stream, listed, length, search.history())
   }
 
-  prove every index in 0..search.candidates() {
+  prove every index in 0..search.earlier_count() {
     identical(search.distance_to(index), apart(stream, length, found.start, oldest + index))
       and search.competes(index) == competes(stream, listed, length, found.start, oldest + index)
   }

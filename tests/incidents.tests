@@ -57,7 +57,7 @@ test "faults are reported in the same way among the smallest floats" {
   expect spans(profile) == ["18 to 23, closed", "38 to 43, closed"]
 }
 
-test "if every shaped candidate is set aside, a shaped stretch takes the latest flat one left" {
+test "if every shaped stretch is set aside, a shaped stretch takes the latest flat one left" {
   profile = fed(watching(1.9), blips(40, [21, 27]))
   expect spans(profile) == ["18 to 30, closed"]
   expect profile.incidents()[0].peak
