@@ -10,6 +10,7 @@ part proofs/closest
 
 must only panic explicitly
 
+import ./internal/aside { Aside }
 import ./internal/incidents { Incidents }
 import ./internal/ranking
 import ./internal/recent { Recent, latest }
@@ -92,6 +93,7 @@ pub type Profile {
   search: Search,
   scored: Recent<Match>,
   raised: Incidents,
+  aside: Aside,
   // Every reading that has been accepted. It's only for claims, and takes no memory.
   pub readonly stream: ProofOnly<List<F64>> = proof_only([]),
   // The incidents that were listed just after each reading. It's only for claims too.
@@ -114,6 +116,8 @@ pub type Profile {
   claim identical(@raised.level, @alarm_level)
   claim @raised.next == max(@warm_up, @count - @length + 1)
   claim @raised.next > @warm_up or @raised.listed.is_empty()
+  claim @aside.length == @length and @aside.history == @history and @aside.count == @count
+  claim @aside.agrees_with(@raised)
   claim @past_incidents.size == @count
   claim @past_levels.size == @count
   claim @level_since <= @count
@@ -403,6 +407,7 @@ export fn Profile.new(
     search: Search.new(length, history),
     scored: Recent.new(room + 1),
     raised: Incidents.new(length, history, wait, alarm_level),
+    aside: Aside.new(length, history),
   }
 }
 
@@ -505,12 +510,17 @@ export fn Profile.add(edit self, reading: F64) -> Match? fails NotFinite {
     later_readings_change_nothing(found, @stream, reading, @incidents_at(found), @length, @history)
   }
 
-  @raised.leave_a_candidate()
+  @aside.advance(@raised)
+  if @aside.leaves_no_candidate() {
+    @raised.accept_all()
+    @aside.rebuild(@raised)
+  }
+
   prove every found in @scored.items() {
     not is_set_aside(found.precedent, @raised.listed, @length)
   }
 
-  @search.push(reading, @raised.aside)
+  @search.push(reading, @aside.flags())
   @witness = proof_only(if @estimate_has_held { some(@search) } else { @witness })
   @estimate_has_held = proof_only(@estimate_has_held and @search.is_sound())
   @stream = proof_only(@stream + [reading])
@@ -684,7 +694,7 @@ export fn Profile.incidents(self) -> List<Incident> {
 export fn Profile.accept(edit self, start: Int) fails NoSuchIncident {
   claim succeeds == any incident in old @raised.listed { incident.start == start }
   claim if fails { identical(self, old self) }
-  claim identical(self, Profile { ..old self, raised: @raised })
+  claim identical(self, Profile { ..old self, raised: @raised, aside: @aside })
   claim identical(@raised.alarms, old @raised.alarms)
   claim @raised.listed.size == old @raised.listed.size
   claim every index, before in old @raised.listed {
@@ -694,7 +704,7 @@ export fn Profile.accept(edit self, start: Int) fails NoSuchIncident {
     })
   }
 
-  @raised.accept(start)
+  if @raised.accept(start) { @aside.rebuild(@raised) }
 }
 
 // Up to `count` of the matches, highest score first. Each is the oddest that overlaps none before

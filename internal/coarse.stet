@@ -18,18 +18,23 @@ pub type Slides {
   leaving: Recent<F64>,
   entering: Recent<F64>,
   carry: Recent<F64>,
-  // This is 1 for a flat stretch, and 0 for a shaped one.
-  flatness: Recent<F64>,
+  // A slide works with the dot product, and then adds one of these to get the likeness. The first
+  // is for when the newest stretch is shaped, and the second for when it's flat.
+  offset_to_shaped: Recent<F64>,
+  offset_to_flat: Recent<F64>,
+  is_newest_flat: Bool = false,
+  // These depend only on the length.
+  weight: F64,
   slide_error: F64,
 }
   claim are_in_step(@leaving, @carry) and are_in_step(@entering, @carry)
-  claim are_in_step(@flatness, @carry)
+  claim are_in_step(@offset_to_shaped, @carry) and are_in_step(@offset_to_flat, @carry)
 
 pub spec fn Slides.capacity(self) -> Int { @carry.capacity }
 pub spec fn Slides.stretch_count(self) -> Int { @carry.items().size }
 
 pub fn Slides.new(length: Int, capacity: Int) -> Slides {
-  require capacity > 0
+  require length >= 2, capacity > 0
 
   claim result.capacity() == capacity and result.stretch_count() == 0
 
@@ -37,7 +42,9 @@ pub fn Slides.new(length: Int, capacity: Int) -> Slides {
     leaving: Recent.new(capacity),
     entering: Recent.new(capacity),
     carry: Recent.new(capacity),
-    flatness: Recent.new(capacity),
+    offset_to_shaped: Recent.new(capacity),
+    offset_to_flat: Recent.new(capacity),
+    weight: (F64(length) / F64(length - 1)).sqrt(),
     slide_error: slide_error(length),
   }
 }
@@ -50,11 +57,15 @@ pub fn Slides.push(edit self, earlier: Stretch, later: Stretch) {
   claim @stretch_count() == min((old self).stretch_count() + 1, @capacity())
 
   length = later.readings.size
-  weight = (F64(length) / F64(length - 1)).sqrt()
-  @leaving.push(unless_tiny(weight * earlier.scaling.apply(earlier.readings[0])))
-  @entering.push(unless_tiny(weight * later.scaling.apply(later.readings[length - 1])))
+  @leaving.push(unless_tiny(@weight * earlier.scaling.apply(earlier.readings[0])))
+  @entering.push(unless_tiny(@weight * later.scaling.apply(later.readings[length - 1])))
   @carry.push(carry_between(earlier, later))
-  @flatness.push(if later.scaling.is_flat { 1.0 } else { 0.0 })
+
+  // A flat stretch's items are all 0, so the offset alone is the likeness of a pair that has one.
+  // The carry after it is 0, which clears that again.
+  @is_newest_flat = later.scaling.is_flat
+  @offset_to_shaped.push(if @is_newest_flat { mixed_likeness } else { -1.0 })
+  @offset_to_flat.push(if @is_newest_flat { 0.0 } else { mixed_likeness })
 }
 
 // Slides the pairs in the block that starts at `from` along by one reading. Returns whether all of
@@ -68,28 +79,25 @@ pub simd fn Slides.slide(self, edit likeness: [F64], edit errors: [F64], from: S
   newest_leaving = @leaving.items()[newest]
   newest_entering = @entering.items()[newest]
   newest_carry = @carry.items()[newest]
-  newest_flatness = @flatness.items()[newest]
 
   to = from + likeness.size
   leaving = @leaving.items()[from..to]
   entering = @entering.items()[from..to]
-  flatness = @flatness.items()[from..to]
+  offsets =
+    (if @is_newest_flat { @offset_to_flat.items() } else { @offset_to_shaped.items() })[from..to]
 
-  var untrusted = 0
+  var trusted = 0
   for i, earlier_carry in @carry.items()[from..to] {
-    // A flat stretch's items are all 0, so the offset alone is the likeness of a pair that has one.
-    // The carry after it is 0, which clears that again.
     carry = newest_carry * earlier_carry
     shared_part = (likeness[i] + 1.0 - newest_leaving * leaving[i]) * carry
-    offset = if flatness[i] == newest_flatness { newest_flatness - 1.0 } else { mixed_likeness }
-    likeness[i] = shared_part + newest_entering * entering[i] + offset
+    likeness[i] = shared_part + newest_entering * entering[i] + offsets[i]
 
     error = (errors[i] + @slide_error) * carry + @slide_error
     errors[i] = error
-    untrusted |= Int(not @is_trusted(error))
+    trusted += Int(@is_trusted(error))
   }
 
-  untrusted == 0
+  trusted == likeness.size
 }
 
 // This is false for a NaN.
@@ -100,6 +108,12 @@ pub fn fresh_error(length: Int) -> F64 { F64(length).sqrt() * slide_error(length
 
 // A pair that's nearer than this by direct comparison has at least this likeness.
 pub fn bar_for(distance: F64, length: Int) -> F64 { likeness_at(distance) - tolerance(length) }
+
+pub proof fn bar_falls_with_distance(near: F64, far: F64, length: Int) {
+  require length >= 2
+
+  claim if 0.0 <= near <= far <= 3.0 { bar_for(near, length) >= bar_for(far, length) }
+}
 
 // How far a trusted likeness may be from that of a direct comparison, which has its own error.
 pub fn tolerance(length: Int) -> F64 { trusted_slides * slide_error(length) + fresh_error(length) }

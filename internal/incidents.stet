@@ -1,4 +1,4 @@
-// Groups alarming stretches into incidents, and keeps track of the stretches that they set aside.
+// Groups alarming stretches into incidents.
 
 import ../oddest { Incident, Match, NoSuchIncident, belongs_to, is_alarming, is_set_aside }
 
@@ -12,9 +12,6 @@ pub type Incidents {
   pub readonly next: Int,
   // The incidents that end in the history, oldest first.
   pub readonly listed: List<Incident> = [],
-  // Whether each stretch that ends before the next one is set aside, oldest first. It's empty while
-  // nothing is listed, so that a healthy stream doesn't pay for it.
-  pub readonly aside: List<Bool> = [],
   // Every alarming match that has been returned. It's only for claims, and takes no memory.
   pub readonly alarms: ProofOnly<List<Match>> = proof_only([]),
 }
@@ -42,8 +39,6 @@ pub type Incidents {
   }
 
   claim every incident in @listed { oddest.sums_up(incident, @alarms, @length) }
-  claim @aside.size == if @listed.is_empty() { 0 } else { @next - @length + 1 - @oldest() }
-  claim every index, flag in @aside { flag == is_set_aside(@oldest() + index, @listed, @length) }
 
 // The first position that will be in the history when the next stretch is scored.
 pub spec fn Incidents.oldest(self) -> Int { max(0, @next + @length - @history) }
@@ -63,10 +58,11 @@ pub fn Incidents.set_level(edit self, level: F64) {
   @has_alarmed = false
 }
 
-pub fn Incidents.accept(edit self, start: Int) fails NoSuchIncident {
+// Returns false if it was accepted already.
+pub fn Incidents.accept(edit self, start: Int) -> Bool fails NoSuchIncident {
   claim succeeds == any incident in old @listed { incident.start == start }
-  claim if fails { identical(self, old self) }
-  claim identical(self, Incidents { ..old self, listed: @listed, aside: @aside })
+  claim if fails or not result { identical(self, old self) }
+  claim identical(self, Incidents { ..old self, listed: @listed })
   claim @listed.size == old @listed.size
   claim every index, before in old @listed {
     identical(@listed[index], Incident {
@@ -76,46 +72,20 @@ pub fn Incidents.accept(edit self, start: Int) fails NoSuchIncident {
   }
 
   index = @listed.find_where(incident => incident.start == start) else fail NoSuchIncident { start }
-  if @listed[index].is_accepted { return }
+  if @listed[index].is_accepted { return false }
 
   @listed[index].is_accepted = true
-  @aside = set_aside_by(@listed, @length, max(0, @next - (@history - @length)), @aside.size)
+  true
 }
 
-// Which of `count` stretches, from position `first` on, touch an unaccepted incident.
-fn set_aside_by(incidents: [Incident], length: Int, first: Int, count: Size) -> List<Bool> {
-  require length > 0, 0 <= first <= Int.max_value() - length
-
-  proved require every incident in incidents {
-    0 <= incident.start <= incident.end < Int.max_value()
-  }
-
-  var aside = List.filled(count, false)
-  for incident in incidents {
-    if incident.is_accepted { continue }
-    for index in max(0, incident.start - length + 1 - first)..min(count, incident.end + 1 - first) {
-      aside[index] = true
-    }
-  }
-
-  aside
-}
-
-// Accepts every incident, if the next stretch would otherwise have no candidate.
-pub fn Incidents.leave_a_candidate(edit self) {
-  claim identical(self, Incidents { ..old self, listed: @listed, aside: @aside })
-  claim @aside.is_empty() or @aside.has(false)
+pub fn Incidents.accept_all(edit self) {
+  claim identical(self, Incidents { ..old self, listed: @listed })
   claim @listed.size == old @listed.size
   claim every index, before in old @listed {
-    identical(@listed[index], Incident {
-      ..before,
-      is_accepted: before.is_accepted or not (old self).has_candidate(),
-    })
+    identical(@listed[index], Incident { ..before, is_accepted: true })
   }
 
-  if @aside.last() != true or @aside.has(false) { return }
   for edit incident in @listed { incident.is_accepted = true }
-  @aside = List.filled(@aside.size, false)
 }
 
 // Takes the next stretch's match, and returns it with its incident and its alert, if it has them.
@@ -181,20 +151,6 @@ pub fn Incidents.record(edit self, take found: Match) -> Match {
   }
 
   if @listed.first() is some(oldest) and oldest.end <= end - @history { _ = @listed.remove(0) }
-
-  if @listed.is_empty() {
-    @aside.clear()
-  } else {
-    // The stretch that ends where this one starts becomes a candidate. No later alarm can reach it,
-    // and an incident is at least a stretch long, so only the last two can touch it.
-    room = @history - 2 * @length + 1
-    candidate = found.start - @length + 1
-    @aside.grow_to(min(candidate, room), false)
-    @aside.push(
-      @listed.last_items(2).any(incident => not incident.is_accepted and candidate <= incident.end)
-    )
-    if @aside.size > room { _ = @aside.remove(0) }
-  }
 
   @next += 1
   found

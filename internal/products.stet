@@ -28,8 +28,8 @@ pub type Products {
   // These have an item for each earlier stretch, oldest first.
   likeness: List<F64> = [],
   errors: List<F64> = [],
-  // Whether each one is set aside, or empty if none is. Its product still slides, since the
-  // same pair moves on to other stretches.
+  // Whether each one is set aside. Its product still slides, since the same pair moves on to other
+  // stretches.
   pub readonly aside: List<Bool> = [],
   // The highest likeness of the candidates in each block.
   peaks: List<F64> = [],
@@ -39,27 +39,27 @@ pub type Products {
   claim 2 <= @length < @capacity
   claim @grain.capacity() == @capacity
   claim @likeness.size == max(0, @stretch_count() - @length) and @errors.size == @likeness.size
-  claim @aside.is_empty() or @aside.size == @likeness.size
+  claim @aside.size == @likeness.size
   claim @peaks.size == @likeness.size.ceil_div(block_size)
   claim every peak in @peaks { not peak.is_nan() }
   claim every index, likeness in @likeness {
-    @is_set_aside(index) or not (likeness > @peaks[index / block_size])
+    @aside[index] or not (likeness > @peaks[index / block_size])
   }
 
 pub spec fn Products.stretch_count(self) -> Int { @grain.stretch_count() }
 
-pub fn Products.is_set_aside(self, index: Int) -> Bool { @aside.get(index) == true }
-
 pub spec fn Products.reaches(self, index: Int, bar: F64) -> Bool {
-  0 <= index < @likeness.size and @likeness[index] >= bar and not @is_set_aside(index)
+  0 <= index < @likeness.size and @likeness[index] >= bar and not @aside[index]
 }
 
 // For candidates of the newest stretch's kind, no likeness is more than the tolerance below what
 // direct comparison gives, and neither is a NaN. This is all that the search needs of the products.
 // It's tested, and not proved.
 pub spec fn Products.are_sound(self, stretches: Stretches) -> Bool {
+  require stretches.earlier_count() == @likeness.size
+
   every index in 0..stretches.earlier_count() {
-    if stretches.is_same_kind(index) and not @is_set_aside(index) {
+    if stretches.is_same_kind(index) and not @aside[index] {
       @reaches(index, @bar_for(stretches.distance_to(index)))
     }
   }
@@ -74,8 +74,8 @@ pub fn Products.new(length: Int, capacity: Int) -> Products {
 }
 
 // Moves on to the newest stretch. It has to be called once for each stretch.
-pub fn Products.advance(edit self, stretches: Stretches, aside: [Bool] = []) {
-  require aside.is_empty() or aside.size == stretches.earlier_count()
+pub fn Products.advance(edit self, stretches: Stretches, aside: [Bool]) {
+  require aside.size == stretches.earlier_count()
 
   proved require stretches.newest() == min(@stretch_count(), @capacity - 1)
   proved require stretches.length == @length
@@ -101,16 +101,16 @@ pub fn Products.advance(edit self, stretches: Stretches, aside: [Bool] = []) {
       @grain.refresh(edit @likeness[from..to], edit @errors[from..to], stretches, from)
     }
 
-    @peaks.push(peak_of(@likeness, @aside, from, to))
+    @peaks.push(peak_of(@likeness[from..to], @aside[from..to]))
   }
 }
 
 // A search has to compare directly all of the candidates that the products can't tell from the
 // closest. There can be thousands, such as every cycle of a clean hum, or every stretch that holds
-// one blip. So this makes the products fine for as long as there's such a crowd, and coarse
-// again afterward.
+// one blip. So this makes the products fine for as long as there's such a crowd, and coarse again
+// afterward.
 pub fn Products.choose_grain(edit self, stretches: Stretches, tie: F64) {
-  proved require @stretch_count() == stretches.newest() + 1
+  proved require @stretch_count() == stretches.newest() + 1, stretches.newest() >= 0
 
   claim @length == old @length and @capacity == old @capacity
   claim @stretch_count() == (old self).stretch_count() and identical(@aside, old @aside)
@@ -147,32 +147,39 @@ fn Products.is_crowded(self, stretches: Stretches, tie: F64) -> Bool {
     return false
   }
 
-  // A search may make two comparisons anyway. For each pair, a fine product costs about as
-  // much extra as comparing two readings does.
+  // A search may make two comparisons anyway. For each pair, a fine product costs about as much
+  // extra as comparing two readings does.
   comparing = F64(@count_contenders(bar) - 2) * (F64(comparison_overhead) + F64(@length))
   comparing > 2.0 * F64(@likeness.size)
 }
 
 // Makes coarse products fine, or fine ones coarse.
 fn Products.change_grain(edit self, stretches: Stretches) {
-  proved require @stretch_count() == stretches.newest() + 1
+  proved require @stretch_count() == stretches.newest() + 1, stretches.newest() >= 0
 
   var grain: Grain = match @grain {
     :coarse(_) => :fine(Tilts.new(@capacity))
     :fine(_) => :coarse(Slides.new(@length, @capacity))
   }
 
-  for index in 0..=stretches.newest() { grain.push(stretches, index) }
+  for index in 0..stretches.newest() + 1 {
+    invariant grain.capacity() == @capacity and grain.stretch_count() == index
+
+    grain.push(stretches, index)
+  }
+
   @grain = grain
 
   // The products are kept, and each error grows by the rounding of a direct comparison. A coarse
   // error may leave that out, since the coarse tolerance adds it. A fine error has only the small
   // share that a near pair needs, where coarse slides count on starting with all of it.
   margin = coarse.fresh_error(@length)
-  for edit error in @errors { error += margin }
+  for i in 0..@likeness.size {
+    @errors[i] += margin
 
-  // A fine slide can take a flat and a shaped stretch below the likeness that a coarse one gives.
-  for edit likeness in @likeness { likeness = max(likeness, mixed_likeness) }
+    // A fine slide can take a flat and a shaped stretch below the likeness that a coarse one gives.
+    @likeness[i] = max(@likeness[i], mixed_likeness)
+  }
 
   @grain.refresh(edit @likeness, edit @errors, stretches, 0)
   @peaks = peaks_of(@likeness, @aside)
@@ -184,5 +191,6 @@ pub fn Products.bar_for(self, distance: F64) -> F64 { @grain.bar_for(distance, @
 pub proof fn bar_falls_with_distance(products: Products, near: F64, far: F64) {
   claim if 0.0 <= near <= far <= 3.0 { products.bar_for(near) >= products.bar_for(far) }
 
+  coarse.bar_falls_with_distance(near, far, products.length)
   fine.bar_falls_with_distance(near, far, products.length)
 }

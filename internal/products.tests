@@ -5,6 +5,11 @@ import ./shape { Scaling, Stretch }
 
 fn Products.is_fine(self) -> Bool { @grain is :fine(_) }
 
+// Advances with nothing set aside.
+fn Products.advance_freely(edit self, stretches: Stretches) {
+  @advance(stretches, List.filled(stretches.earlier_count(), false))
+}
+
 // The search is only right if this holds, and its own tests would notice only in a near tie.
 fn Products.check(self, likeness: F64, error: F64, newest: Stretch, earlier: Stretch) {
   if @is_fine() { return @check_fine(likeness, error, newest, earlier) }
@@ -44,7 +49,7 @@ fn check_products(readings: [F64], length: Int, pairs: Int) {
   for position, reading in readings {
     stretches.push(reading)
     if stretches.newest() < 0 { continue }
-    products.advance(stretches)
+    products.advance_freely(stretches)
 
     wants_fine = schedule is :fine or (schedule is :by_turns and position / 17 % 2 == 1)
     if wants_fine != products.is_fine() { products.change_grain(stretches) }
@@ -132,7 +137,7 @@ test "an ordinary stream needs no direct comparisons once its pairs have started
   for position, reading in signals.generate(signal, 500, 4) {
     stretches.push(reading)
     if stretches.newest() < 0 { continue }
-    products.advance(stretches)
+    products.advance_freely(stretches)
 
     is_new_pair = 31 <= position < 55
     expect products.errors.count(error => error == coarse.fresh_error(16)) == Int(is_new_pair)
@@ -146,7 +151,7 @@ test "the estimate holds when a crowd of ties has made the products fine" {
   for reading in signals.bumped_hum(600, each(1e-3, 0.01, 0.3), level: each(0.0, 1e9)) {
     stretches.push(reading)
     if stretches.newest() < 0 { continue }
-    products.advance(stretches)
+    products.advance_freely(stretches)
     products.choose_grain(stretches, 1e-9)
     crowded += Int(products.is_crowded(stretches, 1e-9) and products.is_fine())
 
@@ -165,7 +170,7 @@ test "the products are fine from the start of a crowd until a few lengths later,
   for position in 0..1000 {
     stretches.push(F64(position % 2) + if position == 500 { 0.01 } else { 0.0 })
     if stretches.newest() < 0 { continue }
-    products.advance(stretches)
+    products.advance_freely(stretches)
     products.choose_grain(stretches, 1e-9)
     expect products.is_fine() == (500 <= position <= 788)
   }

@@ -24,6 +24,14 @@ pub fn Recent.push(edit self, take item: T) {
   @kept.push(item)
 }
 
+pub fn Recent.reset(edit self, take items: List<T>) {
+  require items.size <= @capacity
+
+  claim @capacity == old @capacity and identical(@items(), old items)
+
+  @kept = items
+}
+
 // The last `count` items, or all of them if there are fewer.
 pub spec fn latest<T: Exact>(items: [T], count: Int) -> [T] {
   require count >= 0

@@ -8,3 +8,11 @@ test "it shows the latest items, and stores at most twice as many" {
     expect recent.kept.size <= 2 * capacity
   }
 }
+
+test "after a reset, it goes on from the new items" {
+  var recent = Recent<Int>.new(3)
+  for item in 0..5 { recent.push(item) }
+  recent.reset([7, 8, 9])
+  recent.push(10)
+  expect recent.items() == [8, 9, 10]
+}

@@ -30,11 +30,9 @@ pub fn Search.new(length: Int, history: Int) -> Search {
   }
 }
 
-// The reading has to be finite. `aside` says which of the earlier stretches will then be set aside,
-// and may be empty if none is.
-pub fn Search.push(edit self, reading: F64, aside: [Bool] = []) {
-  proved require aside.is_empty()
-    or aside.size == min(@readings().size + 1, @history()) - 2 * @length() + 1
+// The reading has to be finite. `aside` says which of the earlier stretches will then be set aside.
+pub fn Search.push(edit self, reading: F64, aside: [Bool]) {
+  proved require aside.size == max(0, min(@readings().size + 1, @history()) - 2 * @length() + 1)
 
   claim identical(@aside(), aside)
   claim @length() == (old self).length() and @history() == (old self).history()
@@ -101,11 +99,11 @@ pub fn Search.nearest(self) -> Candidate {
 fn Search.latest_candidate(self) -> Int {
   proved require @has_candidate()
 
-  claim 0 <= result < @earlier_count() and not @is_set_aside(result)
-  claim every later in result + 1..@earlier_count() { @is_set_aside(later) }
+  claim 0 <= result < @earlier_count() and not @aside()[result]
+  claim every later in result + 1..@earlier_count() { @aside()[later] }
 
   var index = @earlier_count() - 1
-  while @products.is_set_aside(index) {
+  while @products.aside[index] {
     decreases index
 
     index -= 1
@@ -245,9 +243,9 @@ fn Search.contender_before(self, end: Int, reach: F64) -> Int? {
 }
 
 fn Search.is_eligible(self, index: Int) -> Bool {
-  require 0 <= index <= @stretches.newest()
+  require 0 <= index < @earlier_count()
 
-  not @products.is_set_aside(index) and @stretches.is_same_kind(index)
+  not @products.aside[index] and @stretches.is_same_kind(index)
 }
 
 fn Search.compare(self, index: Int) -> Candidate {
@@ -275,10 +273,9 @@ pub spec fn Search.length(self) -> Int { @stretches.length }
 pub spec fn Search.history(self) -> Int { @stretches.readings.capacity }
 
 pub spec fn Search.aside(self) -> [Bool] { @products.aside }
-pub spec fn Search.is_set_aside(self, index: Int) -> Bool { @aside().get(index) == true }
 
 pub spec fn Search.has_candidate(self) -> Bool {
-  any index in 0..@earlier_count() { not @is_set_aside(index) }
+  any index in 0..@earlier_count() { not @aside()[index] }
 }
 
 pub spec fn Search.distance_to(self, index: Int) -> F64 {
@@ -292,11 +289,11 @@ pub spec fn Search.distance_to(self, index: Int) -> F64 {
 pub spec fn Search.competes(self, index: Int) -> Bool {
   opaque
 
-  require 0 <= index <= @readings().size - @length()
+  require 0 <= index < @earlier_count()
 
   claim result == @is_eligible(index)
 
-  not @is_set_aside(index)
+  not @aside()[index]
     and shape.are_all_equal(latest(@readings(), @length()))
       == shape.are_all_equal(@readings()[index..index + @length()])
 }
@@ -317,8 +314,8 @@ pub spec fn Search.keeps_to_its_kind(self, best: Candidate) -> Bool {
   require 0 <= best.index < @earlier_count()
 
   @competes(best.index)
-    or (not @is_set_aside(best.index)
-      and (every later in best.index + 1..@earlier_count() { @is_set_aside(later) })
+    or (not @aside()[best.index]
+      and (every later in best.index + 1..@earlier_count() { @aside()[later] })
       and every index in 0..@earlier_count() { not @competes(index) })
 }
 

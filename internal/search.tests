@@ -1,11 +1,20 @@
 import /tests/signals { Signal }
 
+// Sets aside the earlier stretches from index `first` on.
+fn Search.push_setting_aside(edit self, reading: F64, first: Int) {
+  kept = min(@readings().size + 1, @stretches.readings.capacity)
+  @push(reading, List.filled_by(max(0, kept - 2 * @stretches.length + 1), index => index >= first))
+}
+
+// Sets nothing aside.
+fn Search.push_freely(edit self, reading: F64) { @push_setting_aside(reading, Int.max_value()) }
+
 // If `is_sound` were never true, the claims about the closest candidate would say nothing.
 test "a real search meets the condition that its proof has" {
   length = each(2, 7)
   var search = Search.new(length, 30)
   for reading in signals.generate(each(Signal.all), 200, 6) {
-    search.push(reading)
+    search.push_freely(reading)
     claim search.is_sound()
   }
 }
@@ -15,7 +24,7 @@ test "on an ordinary stream, the products rule out every candidate but the close
   length = each(16, 400)
   var search = Search.new(length, 2 * length + 600)
   for reading in signals.generate(each(Signal.noise, :walk, :high_level), 2 * length + 700, 7) {
-    search.push(reading)
+    search.push_freely(reading)
     if search.earlier_count() == 0 { continue }
 
     best = search.nearest()
@@ -41,7 +50,7 @@ test "however clean a cycle is, the products leave few of its repeats to compare
   noise = F64(10).powi(-each(1..=16))
   var search = Search.new(100, 1000), losers = 0
   for position, jitter in signals.generate(:noise, 1500, 8) {
-    search.push(F64(position % period) + noise * jitter)
+    search.push_freely(F64(position % period) + noise * jitter)
     if position >= 1000 { losers += search.count_losers(search.nearest()) }
   }
 
@@ -52,7 +61,7 @@ test "however clean a cycle is, the products leave few of its repeats to compare
 test "a clean cycle's repeats are ruled out in a short history too" {
   var search = Search.new(100, 400), losers = 0
   for position, jitter in signals.generate(:noise, 500, 8) {
-    search.push(F64(position % 2) + 1e-6 * jitter)
+    search.push_freely(F64(position % 2) + 1e-6 * jitter)
     if position >= 400 { losers += search.count_losers(search.nearest()) }
   }
 
@@ -62,7 +71,7 @@ test "a clean cycle's repeats are ruled out in a short history too" {
 test "the products pass over flat stretches, even when the closest shape is farther than they are" {
   var search = Search.new(16, 1000)
   for position in 0..816 {
-    search.push(if position == 300 { 1.0 } else if position == 800 { -1.0 } else { 0.0 })
+    search.push_freely(if position == 300 { 1.0 } else if position == 800 { -1.0 } else { 0.0 })
     if position < 800 { continue }
 
     best = search.nearest()
@@ -77,18 +86,12 @@ test "the products pass over flat stretches, even when the closest shape is fart
 test "a crowd of equally distant stretches isn't compared one by one" {
   var search = Search.new(100, 900)
   for position, reading in signals.bumped_hum(1100, each(0.01, 0.5, 50.0)) {
-    search.push(reading)
+    search.push_freely(reading)
     if position < 1000 { continue }
 
     best = search.nearest()
     expect search.contender_before(best.index, best.distance - tie) is none
   }
-}
-
-// Sets aside the stretches from index `first` on, in a history that isn't full yet.
-fn Search.push_setting_aside(edit self, reading: F64, first: Int) {
-  count = max(0, @stretches.newest() + 2 - @stretches.length)
-  @push(reading, List.filled_by(count, index => index >= first))
 }
 
 test "the products pass over closer stretches that are set aside" {

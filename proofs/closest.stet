@@ -46,7 +46,7 @@ proof fn nearest_is_closest(
   require identical(search.readings(), latest(stream, search.history()))
   require 0 <= nearest.index < search.earlier_count()
   require every index in 0..search.earlier_count() {
-    search.is_set_aside(index) == is_set_aside(oldest + index, listed, length)
+    search.aside()[index] == is_set_aside(oldest + index, listed, length)
   }
 
   require identical(nearest.distance, search.distance_to(nearest.index))
