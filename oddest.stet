@@ -94,6 +94,8 @@ pub type Profile {
   scored: Recent<Match>,
   raised: Incidents,
   aside: Aside,
+  // Whether any stretch has been alarming since the level last changed.
+  has_alarmed: Bool = false,
   // Every reading that has been accepted. It's only for claims, and takes no memory.
   pub readonly stream: ProofOnly<List<F64>> = proof_only([]),
   // The incidents that were listed just after each reading. It's only for claims too.
@@ -113,7 +115,7 @@ pub type Profile {
   claim @stream.size == @count and identical(@search.readings(), latest(@stream, @history))
   claim @scored.capacity == @history - @length + 1
   claim @raised.length == @length and @raised.history == @history
-  claim identical(@raised.level, @alarm_level)
+  claim @alarm_level is not none or @raised.alarms.is_empty()
   claim @raised.next == max(@warm_up, @count - @length + 1)
   claim @raised.next > @warm_up or @raised.listed.is_empty()
   claim @aside.length == @length and @aside.history == @history and @aside.count == @count
@@ -121,7 +123,7 @@ pub type Profile {
   claim @past_incidents.size == @count
   claim @past_levels.size == @count
   claim @level_since <= @count
-  claim @raised.has_alarmed == @has_alarmed_before(@count)
+  claim @has_alarmed == @has_alarmed_before(@count)
 
   // There's a match for each stretch in the history that started after the warm-up, and no other.
   claim @scored.items().size == max(0, @count - @length + 1 - @first_scored())
@@ -406,7 +408,7 @@ export fn Profile.new(
     count: 0,
     search: Search.new(length, history),
     scored: Recent.new(room + 1),
-    raised: Incidents.new(length, history, wait, alarm_level),
+    raised: Incidents.new(length, history, wait),
     aside: Aside.new(length, history),
   }
 }
@@ -428,10 +430,8 @@ export fn Profile.set_alarm_level(edit self, level: F64) fails BadSetting {
     ..old self,
     alarm_level: @alarm_level,
     level_since: @level_since,
-    raised: @raised,
+    has_alarmed: @has_alarmed,
   })
-
-  claim identical(@raised.alarms, old @raised.alarms)
 
   // No answer is taken back, no fault is forgotten, and nothing has to be accepted again.
   claim identical(@matches(), (old self).matches())
@@ -442,7 +442,7 @@ export fn Profile.set_alarm_level(edit self, level: F64) fails BadSetting {
 
   @alarm_level = level
   @level_since = proof_only(@count)
-  @raised.set_level(level)
+  @has_alarmed = false
 }
 
 // Adds a reading, and scores the stretch that ends with it. Returns none during the warm-up.
@@ -533,12 +533,15 @@ export fn Profile.add(edit self, reading: F64) -> Match? fails NotFinite {
   }
 
   nearest = @search.nearest()
-  found = @raised.record(Match {
+  found = judged(@alarm_level, @has_alarmed, @raised, Match {
     start,
     precedent: @count - @search.readings().size + nearest.index,
     score: nearest.distance * F64(@length).sqrt(),
     is_flat: @search.is_newest_flat(),
   })
+
+  @raised.record(found)
+  if found.incident is not none { @has_alarmed = true }
 
   prove every earlier in @scored.items() {
     not is_set_aside(earlier.precedent, @raised.listed, @length)
@@ -549,6 +552,14 @@ export fn Profile.add(edit self, reading: F64) -> Match? fails NotFinite {
   @past_incidents = proof_only(@past_incidents + [@raised.listed])
   @scored.push(found)
   found
+}
+
+// Gives a new match its incident and its alert, if it's alarming.
+fn judged(level: F64?, has_alarmed: Bool, raised: Incidents, found: Match) -> Match {
+  if not (level is some(limit) and found.score > limit) { return found }
+
+  incident = raised.start_for_next()
+  Match { ..found, incident, is_alert: incident == found.start or not has_alarmed }
 }
 
 // Adds each reading in turn, and returns the matches. If any isn't finite, none is added.

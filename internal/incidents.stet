@@ -1,13 +1,10 @@
 // Groups alarming stretches into incidents.
 
-import ../oddest { Incident, Match, NoSuchIncident, belongs_to, is_alarming, is_set_aside }
+import ../oddest { Incident, Match, NoSuchIncident, belongs_to, is_set_aside }
 
 pub type Incidents {
   pub readonly length: Int,
   pub readonly history: Int,
-  pub readonly level: F64?,
-  // Whether any stretch has been alarming since the level last changed.
-  pub readonly has_alarmed: Bool = false,
   // The position of the next stretch to be scored.
   pub readonly next: Int,
   // The incidents that end in the history, oldest first.
@@ -31,7 +28,6 @@ pub type Incidents {
   claim @listed.size <= @history
 
   claim every found in @alarms { found.start < @next and not found.score.is_nan() }
-  claim @level is not none or @alarms.is_empty()
 
   claim every found in @alarms {
     found.start < @next - @history
@@ -47,15 +43,10 @@ pub spec fn Incidents.has_candidate(self) -> Bool {
   any start in @oldest()..=@next - @length { not is_set_aside(start, @listed, @length) }
 }
 
-pub fn Incidents.new(length: Int, history: Int, warm_up: Int, level: F64?) -> Incidents {
+pub fn Incidents.new(length: Int, history: Int, warm_up: Int) -> Incidents {
   require 2 <= length <= history / 2, length <= warm_up <= history - length
 
-  Incidents { length, history, level, next: warm_up }
-}
-
-pub fn Incidents.set_level(edit self, level: F64) {
-  @level = level
-  @has_alarmed = false
+  Incidents { length, history, next: warm_up }
 }
 
 // Returns false if it was accepted already.
@@ -88,28 +79,22 @@ pub fn Incidents.accept_all(edit self) {
   for edit incident in @listed { incident.is_accepted = true }
 }
 
-// Takes the next stretch's match, and returns it with its incident and its alert, if it has them.
-pub fn Incidents.record(edit self, take found: Match) -> Match {
+// The start of the incident that the next stretch belongs to, if it's alarming. It joins the latest
+// one if that's open, and otherwise starts its own.
+pub fn Incidents.start_for_next(self) -> Int {
+  if @listed.last() is some(latest) and latest.is_open { latest.start } else { @next }
+}
+
+// Takes the next stretch's match, which has already been judged.
+pub fn Incidents.record(edit self, found: Match) {
   require found.start == @next, @next <= Int.max_value() - @length
-  require found.incident is none, not found.is_alert
 
-  claim @length == old @length and @history == old @history and identical(@level, old @level)
-  claim @next == old @next + 1
-  claim identical(result, Match {
-    ..old found,
-    incident: result.incident,
-    is_alert: result.is_alert,
-  })
+  proved require found.incident is none
+    or (found.incident == @start_for_next() and not found.score.is_nan())
 
-  claim (result.incident is not none) == is_alarming(result, @level)
-  claim result.is_alert
-    == (result.incident == result.start or (result.incident is not none and not old @has_alarmed))
-  claim @has_alarmed == (old @has_alarmed or result.incident is not none)
-  claim identical(
-    @alarms,
-    if result.incident is none { old @alarms } else { old @alarms + [result] },
-  )
-  claim result.incident is none or any incident in @listed { belongs_to(result, incident, @length) }
+  claim @length == old @length and @history == old @history and @next == old @next + 1
+  claim identical(@alarms, if found.incident is none { old @alarms } else { old @alarms + [found] })
+  claim found.incident is none or any incident in @listed { belongs_to(found, incident, @length) }
   claim oddest.are_carried_over(old @listed, @listed, @next + @length - 1 - @history)
   claim every incident in @listed {
     incident.is_accepted
@@ -126,32 +111,39 @@ pub fn Incidents.record(edit self, take found: Match) -> Match {
   }
 
   end = found.start + @length - 1
-  if @level is some(level) and found.score > level {
-    if edit @listed.last() is some(latest) and latest.is_open {
-      found.incident = latest.start
-      found.is_alert = not @has_alarmed
-      latest.end = end
-      if found.score >= latest.peak.score { latest.peak = found }
-    } else {
-      found.incident = found.start
-      found.is_alert = true
-      @listed.push(Incident {
-        start: found.start,
-        end,
-        peak: found,
-        is_open: true,
-        is_accepted: false,
-      })
-    }
-
-    @has_alarmed = true
+  if found.incident is not none {
+    open_or_extend(edit @listed, found, end)
     @alarms = proof_only(@alarms + [found])
-  } else if edit @listed.last() is some(latest) {
-    latest.is_open = found.start < latest.end
+  } else {
+    close_if_passed(edit @listed, found)
   }
 
-  if @listed.first() is some(oldest) and oldest.end <= end - @history { _ = @listed.remove(0) }
-
+  drop_if_ended_by(edit @listed, end - @history)
   @next += 1
-  found
+}
+
+// Adds an alarming stretch, whose last reading is at `end`, to the incident that its match names.
+fn open_or_extend(edit listed: List<Incident>, found: Match, end: Int) {
+  if edit listed.last() is some(latest) and found.incident == latest.start {
+    latest.end = end
+    if found.score >= latest.peak.score { latest.peak = found }
+  } else {
+    listed.push(Incident {
+      start: found.start,
+      end,
+      peak: found,
+      is_open: true,
+      is_accepted: false,
+    })
+  }
+}
+
+// Closes the latest incident, once no stretch after this quiet one could overlap it.
+fn close_if_passed(edit listed: List<Incident>, found: Match) {
+  if edit listed.last() is some(latest) { latest.is_open = found.start < latest.end }
+}
+
+// Incidents end at different readings, so only the oldest can have just left the history.
+fn drop_if_ended_by(edit listed: List<Incident>, position: Int) {
+  if listed.first() is some(oldest) and oldest.end <= position { _ = listed.remove(0) }
 }
