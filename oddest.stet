@@ -96,23 +96,13 @@ pub type Profile {
   aside: Aside,
   // Whether any stretch has been alarming since the level last changed.
   has_alarmed: Bool = false,
-  // Every reading that has been accepted. It's only for claims, and takes no memory.
-  pub readonly stream: ProofOnly<List<F64>> = proof_only([]),
-  // The incidents that were listed just after each reading. It's only for claims too.
-  pub readonly past_incidents: ProofOnly<List<List<Incident>>> = proof_only([]),
-  // The level that was in force at each reading. It's only for claims too.
-  pub readonly past_levels: ProofOnly<List<F64?>> = proof_only([]),
-  // How many readings had been added when the level last changed. It's only for claims too.
-  pub readonly level_since: ProofOnly<Int> = proof_only(0),
-  // Whether the products' error estimate has held after every reading. It's only for claims too.
-  // That it's always true is tested, and not proved.
-  pub readonly estimate_has_held: ProofOnly<Bool> = proof_only(true),
-  // The search as it was after the first reading that broke the estimate, or else the latest.
-  witness: ProofOnly<Search?> = proof_only(none),
+  // What has happened so far. It's only for claims, and takes no memory.
+  pub readonly past: ProofOnly<Past> = proof_only(Past {}),
 }
   claim 2 <= @length <= @warm_up <= @history - @length
   claim @search.length() == @length and @search.history() == @history
-  claim @stream.size == @count and identical(@search.readings(), latest(@stream, @history))
+  claim @past.stream.size == @count
+    and identical(@search.readings(), latest(@past.stream, @history))
   claim @scored.capacity == @history - @length + 1
   claim @raised.length == @length and @raised.history == @history
   claim @alarm_level is not none or @raised.alarms.is_empty()
@@ -120,24 +110,17 @@ pub type Profile {
   claim @raised.next > @warm_up or @raised.listed.is_empty()
   claim @aside.length == @length and @aside.history == @history and @aside.count == @count
   claim @aside.agrees_with(@raised)
-  claim @past_incidents.size == @count
-  claim @past_levels.size == @count
-  claim @level_since <= @count
+  claim @past.incidents.size == @count
+  claim @past.levels.size == @count
+  claim @past.level_since <= @count
   claim @has_alarmed == @has_alarmed_before(@count)
 
   // There's a match for each stretch in the history that started after the warm-up, and no other.
   claim @scored.items().size == max(0, @count - @length + 1 - @first_scored())
   claim every index, found in @scored.items() { found.start == @first_scored() + index }
   claim every found in @scored.items() { has_fair_precedent(found, @length, @history) }
-  claim every found in @scored.items() { is_true_to(found, @stream, @length) }
-  claim every found in @scored.items() {
-    keeps_to_its_kind(found, @stream, @incidents_at(found), @length, @history)
-  }
-  claim if @estimate_has_held {
-    every found in @scored.items() {
-      is_closest(found, @stream, @incidents_at(found), @length, @history)
-    }
-  }
+  claim every found in @scored.items() { is_true_to(found, @past.stream, @length) }
+  claim every found in @scored.items() { @has_right_precedent(found) }
 
   // No precedent touches an unaccepted incident, even one that has grown since.
   claim every found in @scored.items() {
@@ -157,7 +140,7 @@ pub type Profile {
 
   // No alarm at the level in force has gone unheard, whatever was open or accepted before.
   claim if @has_alarmed_before(@count) {
-    any found in @raised.alarms { found.is_alert and @level_since - @length < found.start }
+    any found in @raised.alarms { found.is_alert and @past.level_since - @length < found.start }
   }
 
   claim every method {
@@ -165,7 +148,7 @@ pub type Profile {
   }
 
   // Only products that really were unsound can excuse a match from being the closest.
-  claim @estimate_has_held or (@witness is some(search) and not search.is_sound())
+  claim @past.estimate_has_held or (@past.witness is some(search) and not search.is_sound())
 
   // A match stays exactly as it was for as long as its stretch is in the history.
   claim every method {
@@ -195,7 +178,7 @@ export fn Profile.new(
   claim if succeeds { identical(result.alarm_level, alarm_level) }
   claim if succeeds { result.length == length and result.history == history }
   claim if succeeds { result.warm_up == wanted and result.count == 0 }
-  claim if succeeds { result.estimate_has_held }
+  claim if succeeds { result.past.estimate_has_held }
 
   if length < 2 { fail :length_too_short }
   if history / 2 < length { fail :history_too_short }
@@ -233,11 +216,11 @@ export fn Profile.set_alarm_level(edit self, level: F64) fails BadSetting {
   claim succeeds == (0.0 <= level < 2.0 * F64(@length).sqrt())
   claim if fails { fails :alarm_level_out_of_range } else { @alarm_level == level }
   claim if fails or old @alarm_level == level { identical(self, old self) }
-  claim if succeeds and old @alarm_level != level { @level_since == @count }
+  claim if succeeds and old @alarm_level != level { @past.level_since == @count }
   claim identical(self, Profile {
     ..old self,
     alarm_level: @alarm_level,
-    level_since: @level_since,
+    past: Past { ..old @past, level_since: @past.level_since },
     has_alarmed: @has_alarmed,
   })
 
@@ -249,8 +232,8 @@ export fn Profile.set_alarm_level(edit self, level: F64) fails BadSetting {
   if @alarm_level == level { return }
 
   @alarm_level = level
-  @level_since = proof_only(@count)
   @has_alarmed = false
+  @past = proof_only(Past { ..@past, level_since: @count })
 }
 
 // Adds a reading, and scores the stretch that ends with it. Returns none during the warm-up.
@@ -259,12 +242,12 @@ export fn Profile.add(edit self, reading: F64) -> Match? fails NotFinite {
   claim if fails { fails NotFinite { position } and position == @count }
   claim if fails { identical(self, old self) } else { @count == old @count + 1 }
   claim has_same_settings(self, old self)
-  claim if succeeds { identical(@stream, old @stream + [reading]) }
+  claim if succeeds { identical(@past.stream, old @past.stream + [reading]) }
   claim if succeeds {
-    identical(@past_incidents, old @past_incidents + [@raised.listed])
+    identical(@past.incidents, old @past.incidents + [@raised.listed])
   }
 
-  claim if succeeds { identical(@past_levels, old @past_levels + [@alarm_level]) }
+  claim if succeeds { identical(@past.levels, old @past.levels + [@alarm_level]) }
   claim if succeeds and result is some(found) {
     (found.incident is not none) == is_alarming(found, @alarm_level)
   }
@@ -275,13 +258,10 @@ export fn Profile.add(edit self, reading: F64) -> Match? fails NotFinite {
     found.start == @count - @length and has_fair_precedent(found, @length, @history)
   }
 
-  claim if succeeds and result is some(found) { is_true_to(found, @stream, @length) }
-  claim if succeeds and result is some(found) {
-    keeps_to_its_kind(found, @stream, @incidents_at(found), @length, @history)
-  }
-
-  claim if succeeds and result is some(found) and @estimate_has_held {
-    is_closest(found, @stream, @incidents_at(found), @length, @history)
+  claim if succeeds and result is some(found) { is_true_to(found, @past.stream, @length) }
+  claim if succeeds and result is some(found) { @has_right_precedent(found) }
+  claim every found: Match {
+    if (old self).has_right_precedent(found) { @has_right_precedent(found) }
   }
 
   claim if succeeds {
@@ -302,21 +282,12 @@ export fn Profile.add(edit self, reading: F64) -> Match? fails NotFinite {
     }
   }
 
-  claim @estimate_has_held == (old @estimate_has_held and (fails or @search.is_sound()))
+  claim @past.estimate_has_held == (old @past.estimate_has_held and (fails or @search.is_sound()))
   claim if succeeds {
     @has_kept(if result is some(found) { [found] } else { [] }, old self)
   }
 
   if not reading.is_finite() { fail NotFinite { position: @count } }
-
-  prove every found in @scored.items() {
-    keeps_to_its_kind(found, @stream + [reading], @incidents_at(found), @length, @history)
-      and if @estimate_has_held {
-        is_closest(found, @stream + [reading], @incidents_at(found), @length, @history)
-      }
-  } by {
-    later_readings_change_nothing(found, @stream, reading, @incidents_at(found), @length, @history)
-  }
 
   @aside.advance(@raised)
   if @aside.leaves_no_candidate() {
@@ -324,46 +295,41 @@ export fn Profile.add(edit self, reading: F64) -> Match? fails NotFinite {
     @aside.rebuild(@raised)
   }
 
-  prove every found in @scored.items() {
-    not is_set_aside(found.precedent, @raised.listed, @length)
-  }
-
+  prove @aside.flags().is_empty() or @aside.flags().has(false)
   @search.push(reading, @aside.flags())
-  @witness = proof_only(if @estimate_has_held { some(@search) } else { @witness })
-  @estimate_has_held = proof_only(@estimate_has_held and @search.is_sound())
-  @stream = proof_only(@stream + [reading])
-  @past_levels = proof_only(@past_levels + [@alarm_level])
   @count += 1
-  start = @count - @length
-  if start < @warm_up {
-    @past_incidents = proof_only(@past_incidents + [@raised.listed])
-    return none
+
+  var answer: Match? = none
+  if @count - @length >= @warm_up {
+    nearest = @search.nearest()
+    found = judged(match_with(nearest, @search, @count), @alarm_level, @has_alarmed, @raised)
+    if found.incident is not none { @has_alarmed = true }
+    @raised.record(found)
+    @scored.push(found)
+    answer = found
+    proof nearest_is_closest(@search, nearest, found, @past.stream + [reading], @raised.listed)
   }
 
-  nearest = @search.nearest()
-  found = judged(@alarm_level, @has_alarmed, @raised, Match {
-    start,
-    precedent: @count - @search.readings().size + nearest.index,
-    score: nearest.distance * F64(@length).sqrt(),
-    is_flat: @search.is_newest_flat(),
-  })
+  spec now = @past.after(reading, @alarm_level, @search, @raised.listed)
+  proof precedents_stay_right(@past, now, @length, @history)
+  @past = proof_only(now)
+  answer
+}
 
-  @raised.record(found)
-  if found.incident is not none { @has_alarmed = true }
+// The newest stretch's match with a candidate, once `count` readings have been added.
+fn match_with(nearest: Candidate, search: Search, count: Size) -> Match {
+  require 0 <= nearest.index < search.earlier_count()
 
-  prove every earlier in @scored.items() {
-    not is_set_aside(earlier.precedent, @raised.listed, @length)
+  Match {
+    start: count - search.length(),
+    precedent: count - search.readings().size + nearest.index,
+    score: nearest.distance * F64(search.length()).sqrt(),
+    is_flat: search.is_newest_flat(),
   }
-
-  prove not is_set_aside(found.precedent, @raised.listed, @length)
-  proof nearest_is_closest(@search, nearest, found, @stream, @raised.listed)
-  @past_incidents = proof_only(@past_incidents + [@raised.listed])
-  @scored.push(found)
-  found
 }
 
 // Gives a new match its incident and its alert, if it's alarming.
-fn judged(level: F64?, has_alarmed: Bool, raised: Incidents, found: Match) -> Match {
+fn judged(found: Match, level: F64?, has_alarmed: Bool, raised: Incidents) -> Match {
   if not (level is some(limit) and found.score > limit) { return found }
 
   incident = raised.start_for_next()
@@ -382,9 +348,9 @@ export fn Profile.add_all(edit self, readings: [F64]) -> List<Match> fails NotFi
 
   claim if fails { identical(self, old self) } else { @count == old @count + readings.size }
   claim has_same_settings(self, old self)
-  claim if succeeds { identical(@stream, old @stream + readings) }
+  claim if succeeds { identical(@past.stream, old @past.stream + readings) }
   claim if succeeds {
-    identical(@past_levels, old @past_levels + List.filled(readings.size, @alarm_level))
+    identical(@past.levels, old @past.levels + List.filled(readings.size, @alarm_level))
   }
 
   claim if succeeds {
@@ -400,19 +366,11 @@ export fn Profile.add_all(edit self, readings: [F64]) -> List<Match> fails NotFi
   }
 
   claim if succeeds {
-    every found in result { is_true_to(found, @stream, @length) }
+    every found in result { is_true_to(found, @past.stream, @length) }
   }
 
   claim if succeeds {
-    every found in result {
-      keeps_to_its_kind(found, @stream, @incidents_at(found), @length, @history)
-    }
-  }
-
-  claim if succeeds and @estimate_has_held {
-    every found in result {
-      is_closest(found, @stream, @incidents_at(found), @length, @history)
-    }
+    every found in result { @has_right_precedent(found) }
   }
 
   claim if succeeds { @has_kept(result, old self) }
@@ -443,28 +401,7 @@ export fn Profile.add_all(edit self, readings: [F64]) -> List<Match> fails NotFi
 
     // The prover can find these two by itself, but only by a long search.
     invariant every at, found in matches { found.start == first_start + at }
-    invariant every found in matches {
-      keeps_to_its_kind(found, @stream, @incidents_at(found), @length, @history)
-        and if @estimate_has_held {
-          is_closest(found, @stream, @incidents_at(found), @length, @history)
-        }
-    }
-
-    prove every found in matches {
-      keeps_to_its_kind(found, @stream + [reading], @incidents_at(found), @length, @history)
-        and if @estimate_has_held {
-          is_closest(found, @stream + [reading], @incidents_at(found), @length, @history)
-        }
-    } by {
-      later_readings_change_nothing(
-        found,
-        @stream,
-        reading,
-        @incidents_at(found),
-        @length,
-        @history,
-      )
-    }
+    invariant every found in matches { @has_right_precedent(found) }
 
     if @add(reading) is some(found) { matches.push(found) }
   }
@@ -475,7 +412,7 @@ export fn Profile.add_all(edit self, readings: [F64]) -> List<Match> fails NotFi
 // The readings of the stretch that starts at a position, or none if any isn't in the history.
 export fn Profile.stretch(self, start: Int) -> List<F64>? {
   claim (result is not none) == (max(0, @count - @history) <= start <= @count - @length)
-  claim if result is some(readings) { identical(readings, @stream[start..start + @length]) }
+  claim if result is some(readings) { identical(readings, @past.stream[start..start + @length]) }
 
   kept = @search.readings()
   oldest = @count - kept.size
@@ -550,11 +487,11 @@ export fn Profile.most_repeated(self, count: Size) -> List<Match> {
 
   // Nothing is called a repeat of an idle spell.
   claim every found in result {
-    not are_all_equal(@stream[found.precedent..found.precedent + @length])
+    not are_all_equal(@past.stream[found.precedent..found.precedent + @length])
   } by {
     flat_rule(
-      @stream[found.start..found.start + @length],
-      @stream[found.precedent..found.precedent + @length],
+      @past.stream[found.start..found.start + @length],
+      @past.stream[found.precedent..found.precedent + @length],
     )
   }
 

@@ -3,21 +3,62 @@
 
 part of oddest
 
-spec fn Profile.first_scored(self) -> Int { max(@warm_up, @count - @history) }
+// What a profile has been through, most of which it doesn't store.
+pub spec type Past {
+  // Every reading that has been added.
+  pub readonly stream: List<F64> = [],
+  // The incidents that were listed just after each reading.
+  pub readonly incidents: List<List<Incident>> = [],
+  // The level that was in force at each reading.
+  pub readonly levels: List<F64?> = [],
+  // How many readings had been added when the level last changed.
+  pub readonly level_since: Int = 0,
+  // Whether the products' error estimate has held after every reading. That it's always true is
+  // tested, and not proved.
+  pub readonly estimate_has_held: Bool = true,
+  // The search as it was after the first reading that broke the estimate, or else the latest.
+  witness: Search? = none,
+}
+
+// The past once a reading has been added, which left this search and these incidents.
+spec fn Past.after(self, reading: F64, level: F64?, search: Search, listed: [Incident]) -> Past {
+  Past {
+    stream: @stream + [reading],
+    incidents: @incidents + [listed],
+    levels: @levels + [level],
+    level_since: @level_since,
+    estimate_has_held: @estimate_has_held and search.is_sound(),
+    witness: if @estimate_has_held { some(search) } else { @witness },
+  }
+}
 
 // The incidents that were listed when a match was returned.
-pub spec fn Profile.incidents_at(self, found: Match) -> [Incident] {
-  @past_incidents.get(found.start + @length - 1) else []
+pub spec fn Past.incidents_at(self, found: Match, length: Int) -> [Incident] {
+  @incidents.get(found.start + length - 1) else []
 }
+
+// The precedent is a candidate of the right kind. It's also the closest one, provided that the
+// products' error estimate has held.
+pub spec fn Past.has_right_precedent(self, found: Match, length: Int, history: Int) -> Bool {
+  listed = @incidents_at(found, length)
+  keeps_to_its_kind(found, @stream, listed, length, history)
+    and (not @estimate_has_held or is_closest(found, @stream, listed, length, history))
+}
+
+pub spec fn Profile.has_right_precedent(self, found: Match) -> Bool {
+  @past.has_right_precedent(found, @length, @history)
+}
+
+spec fn Profile.first_scored(self) -> Int { max(@warm_up, @count - @history) }
 
 // The level that was in force when a match was scored.
 pub spec fn Profile.level_at(self, found: Match) -> F64? {
-  try @past_levels.get(found.start + @length - 1)
+  try @past.levels.get(found.start + @length - 1)
 }
 
 // A stretch that starts before this position has been alarming since the level last changed.
 pub spec fn Profile.has_alarmed_before(self, start: Int) -> Bool {
-  any found in @raised.alarms { @level_since - @length < found.start < start }
+  any found in @raised.alarms { @past.level_since - @length < found.start < start }
 }
 
 // A new match starts an incident, or is the first alarming one since the level changed.
@@ -212,5 +253,5 @@ spec fn has_same_settings(a: Profile, b: Profile) -> Bool {
     and a.history == b.history
     and a.warm_up == b.warm_up
     and identical(a.alarm_level, b.alarm_level)
-    and a.level_since == b.level_since
+    and a.past.level_since == b.past.level_since
 }

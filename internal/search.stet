@@ -256,6 +256,8 @@ fn Search.compare(self, index: Int) -> Candidate {
   Candidate { index, distance: @stretches.distance_to(index) }
 }
 
+pub fn Search.length(self) -> Int { @stretches.length }
+
 // The history, oldest first.
 pub fn Search.readings(self) -> [F64] { @stretches.readings.items() }
 
@@ -269,7 +271,6 @@ pub fn Search.is_newest_flat(self) -> Bool {
   @stretches.at(@stretches.newest()).scaling.is_flat
 }
 
-pub spec fn Search.length(self) -> Int { @stretches.length }
 pub spec fn Search.history(self) -> Int { @stretches.readings.capacity }
 
 pub spec fn Search.aside(self) -> [Bool] { @products.aside }

@@ -2,6 +2,25 @@
 
 part of oddest
 
+proof fn precedents_stay_right(before: Past, after: Past, length: Int, history: Int) {
+  require before.incidents.size == before.stream.size, after.stream.size > 0
+  require before.estimate_has_held or not after.estimate_has_held
+
+  spec reading = after.stream[after.stream.size - 1]
+
+  require identical(after.stream, before.stream + [reading])
+  require every at, listed in before.incidents { identical(after.incidents.get(at), some(listed)) }
+
+  claim every found: Match {
+    if before.has_right_precedent(found, length, history) {
+      after.has_right_precedent(found, length, history)
+    }
+  } by {
+    listed = before.incidents_at(found, length)
+    later_readings_change_nothing(found, before.stream, reading, listed, length, history)
+  }
+}
+
 proof fn later_readings_change_nothing(
   found: Match,
   stream: [F64],
