@@ -1,6 +1,8 @@
 # Notes
 
 ## Rules that must always hold
+The claims in oddest.stet name these by number.
+
 1. **Precedents.** A stretch's candidates are the stretches in the history that end before it starts and aren't set aside. A stretch is set aside while it shares a reading with an unaccepted incident. The precedent is the latest candidate of the stretch's own kind, flat or shaped, that's tied for closest. A tie is 1e-9 times the square root of the length. Only if no candidate is of its kind is the precedent the latest of the other kind.
 2. **Scores.** A score is the distance that direct comparison gives to the precedent, whatever the readings' level, scale and noise, and however long the stream has run. A stretch is flat only if all of its readings are equal. Two flat stretches are 0 apart, and a flat one is the square root of the length from any other.
 3. **The warm-up.** Each stretch that starts after the warm-up is scored when it ends, and no other is scored or listed.

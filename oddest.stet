@@ -2,7 +2,7 @@
 // closest earlier one, so a high score is a new shape and a low one is a repeat.
 //
 // A position counts the readings that came before, from 0, and stays the same as history is
-// dropped. The terms that the claims use are defined in rules.stet.
+// dropped. The claims name the rules in NOTES.md by number, and rules.stet defines their terms.
 
 pub module
 
@@ -50,38 +50,6 @@ pub data Incident {
   is_accepted: Bool,
 }
 
-pub type BadSetting =
-  | length_too_short
-  | history_too_short
-  | warm_up_out_of_range
-  | alarm_level_out_of_range
-
-BadSetting is Shown {
-  fn text(self) -> Text {
-    match self {
-      :length_too_short => "length must be at least 2"
-      :history_too_short => "history must be at least twice the length"
-      :warm_up_out_of_range => "warm_up must be from length to history minus length"
-      :alarm_level_out_of_range =>
-        "alarm_level must be at least 0 and below twice the square root of the length"
-    }
-  }
-}
-
-// A reading was a NaN or an infinity. This is the position that it would have had.
-pub data NotFinite { position: Int }
-
-NotFinite is Shown {
-  fn text(self) -> Text { "the reading at position {@position} isn't finite" }
-}
-
-// No listed incident starts at this position.
-pub data NoSuchIncident { start: Int }
-
-NoSuchIncident is Shown {
-  fn text(self) -> Text { "no listed incident starts at position {@start}" }
-}
-
 pub type Profile {
   pub readonly length: Int,
   pub readonly history: Int,
@@ -99,64 +67,67 @@ pub type Profile {
   // What has happened so far. It's only for claims, and takes no memory.
   pub readonly past: ProofOnly<Past> = proof_only(Past {}),
 }
+  // The parts agree with the settings and with one another. Their capacities bound the memory
+  // (rule 6).
   claim 2 <= @length <= @warm_up <= @history - @length
   claim @search.length() == @length and @search.history() == @history
-  claim @past.stream.size == @count
-    and identical(@search.readings(), latest(@past.stream, @history))
   claim @scored.capacity == @history - @length + 1
   claim @raised.length == @length and @raised.history == @history
-  claim @alarm_level is not none or @raised.alarms.is_empty()
   claim @raised.next == max(@warm_up, @count - @length + 1)
   claim @raised.next > @warm_up or @raised.listed.is_empty()
   claim @aside.length == @length and @aside.history == @history and @aside.count == @count
   claim @aside.agrees_with(@raised)
-  claim @past.incidents.size == @count
-  claim @past.levels.size == @count
-  claim @past.level_since <= @count
-  claim @has_alarmed == @has_alarmed_before(@count)
 
-  // There's a match for each stretch in the history that started after the warm-up, and no other.
-  claim @scored.items().size == max(0, @count - @length + 1 - @first_scored())
-  claim every index, found in @scored.items() { found.start == @first_scored() + index }
+  // The past is what really happened, so only products that really were unsound can excuse a match
+  // from being the closest.
+  claim @past.stream.size == @count and @past.level_since <= @count
+  claim @past.incidents.size == @count and @past.levels.size == @count
+  claim identical(@search.readings(), latest(@past.stream, @history))
+  claim @past.estimate_has_held or (@past.witness is some(search) and not search.is_sound())
+
+  // Rules 1 and 2: each match has the right precedent and score. No precedent touches an unaccepted
+  // incident, even one that has grown since.
   claim every found in @scored.items() { has_fair_precedent(found, @length, @history) }
-  claim every found in @scored.items() { is_true_to(found, @past.stream, @length) }
   claim every found in @scored.items() { @has_right_precedent(found) }
-
-  // No precedent touches an unaccepted incident, even one that has grown since.
+  claim every found in @scored.items() { is_true_to(found, @past.stream, @length) }
   claim every found in @scored.items() {
     not is_set_aside(found.precedent, @raised.listed, @length)
   }
 
-  // A match is judged by the level that was in force when it was scored, and never again.
-  claim every found in @scored.items() {
-    (found.incident is not none) == is_alarming(found, @level_at(found))
-  }
+  // Rule 3: there's a match for each stretch in the history after the warm-up, and no other.
+  claim @scored.items().size == max(0, @count - @length + 1 - @first_scored())
+  claim every index, found in @scored.items() { found.start == @first_scored() + index }
 
-  claim every found in @raised.alarms { is_alarming(found, @level_at(found)) }
-  claim every found in @scored.items() {
-    found.incident is none
-      or any incident in @raised.listed { belongs_to(found, incident, @length) }
-  }
-
-  // No alarm at the level in force has gone unheard, whatever was open or accepted before.
-  claim if @has_alarmed_before(@count) {
-    any found in @raised.alarms { found.is_alert and @past.level_since - @length < found.start }
-  }
-
-  claim every method {
-    are_carried_over((old self).raised.listed, @raised.listed, @count - @history)
-  }
-
-  // Only products that really were unsound can excuse a match from being the closest.
-  claim @past.estimate_has_held or (@past.witness is some(search) and not search.is_sound())
-
-  // A match stays exactly as it was for as long as its stretch is in the history.
+  // Rule 4: a match stays exactly as it was for as long as its stretch is in the history.
   claim every method {
     every found in (old self).scored.items() {
       if found.start >= @count - @history {
         identical(@scored.items().get(found.start - @first_scored()), some(found))
       }
     }
+  }
+
+  // Rule 8: a match is judged by the level that was in force when it was scored, and never again.
+  claim @alarm_level is not none or @raised.alarms.is_empty()
+  claim every found in @raised.alarms { is_alarming(found, @level_at(found)) }
+  claim every found in @scored.items() {
+    (found.incident is not none) == is_alarming(found, @level_at(found))
+  }
+
+  // Rules 9 and 10: an alarming stretch's incident is listed, and stays closed or accepted.
+  claim every found in @scored.items() {
+    found.incident is none
+      or any incident in @raised.listed { belongs_to(found, incident, @length) }
+  }
+
+  claim every method {
+    are_carried_over((old self).raised.listed, @raised.listed, @count - @history)
+  }
+
+  // Rule 11: no alarm at the level in force has gone unheard, whatever was open or accepted before.
+  claim @has_alarmed == @has_alarmed_before(@count)
+  claim if @has_alarmed_before(@count) {
+    any found in @raised.alarms { found.is_alert and @past.level_since - @length < found.start }
   }
 
 // Compares stretches of `length` readings, within the latest `history` readings. A stretch is
@@ -204,15 +175,12 @@ export fn Profile.new(
   }
 }
 
-fn check_level(level: F64, length: Int) fails BadSetting {
-  if not (0.0 <= level < 2.0 * F64(length).sqrt()) { fail :alarm_level_out_of_range }
-}
-
 // Sets the alarm level from the next reading on, whether or not there was one. It allows the same
 // levels as `new`. Nothing earlier is judged again, so every match and incident stays as it is.
 // Incidents never overlap, so an alarming stretch that overlaps an open one still joins it. The
 // first alarming stretch after a change is an alert either way.
 export fn Profile.set_alarm_level(edit self, level: F64) fails BadSetting {
+  // Rules 5 and 11: a refused level changes nothing, and nor does the one in force.
   claim succeeds == (0.0 <= level < 2.0 * F64(@length).sqrt())
   claim if fails { fails :alarm_level_out_of_range } else { @alarm_level == level }
   claim if fails or old @alarm_level == level { identical(self, old self) }
@@ -224,7 +192,7 @@ export fn Profile.set_alarm_level(edit self, level: F64) fails BadSetting {
     has_alarmed: @has_alarmed,
   })
 
-  // No answer is taken back, no fault is forgotten, and nothing has to be accepted again.
+  // Rules 4 and 10: no answer is taken back, and nothing has to be accepted again.
   claim identical(@matches(), (old self).matches())
   claim identical(@incidents(), (old self).incidents())
 
@@ -238,30 +206,37 @@ export fn Profile.set_alarm_level(edit self, level: F64) fails BadSetting {
 
 // Adds a reading, and scores the stretch that ends with it. Returns none during the warm-up.
 export fn Profile.add(edit self, reading: F64) -> Match? fails NotFinite {
+  // Rule 5: a reading that isn't finite is refused, and changes nothing.
   claim fails == not reading.is_finite()
   claim if fails { fails NotFinite { position } and position == @count }
   claim if fails { identical(self, old self) } else { @count == old @count + 1 }
+
+  // The settings stay as they are, and the past gains just what happened.
   claim has_same_settings(self, old self)
   claim if succeeds { identical(@past.stream, old @past.stream + [reading]) }
+  claim if succeeds { identical(@past.levels, old @past.levels + [@alarm_level]) }
   claim if succeeds {
     identical(@past.incidents, old @past.incidents + [@raised.listed])
   }
 
-  claim if succeeds { identical(@past.levels, old @past.levels + [@alarm_level]) }
+  claim @past.estimate_has_held == (old @past.estimate_has_held and (fails or @search.is_sound()))
+
+  // Rules 1 and 2: the match has the right precedent and score, and earlier matches still do.
+  claim if succeeds and result is some(found) { has_fair_precedent(found, @length, @history) }
+  claim if succeeds and result is some(found) { @has_right_precedent(found) }
+  claim if succeeds and result is some(found) { is_true_to(found, @past.stream, @length) }
+  claim if succeeds { stays_right(old @past, @past, @length, @history) }
+
+  // Rules 3 and 4: after the warm-up, the newest stretch gets a match, which is kept.
+  claim if succeeds { (result is none) == (@count - @length < @warm_up) }
+  claim if succeeds and result is some(found) { found.start == @count - @length }
+  claim if succeeds {
+    @has_kept(if result is some(found) { [found] } else { [] }, old self)
+  }
+
+  // Rule 8: the match gives an incident exactly if it's alarming.
   claim if succeeds and result is some(found) {
     (found.incident is not none) == is_alarming(found, @alarm_level)
-  }
-
-  claim if succeeds and result is some(found) { found.is_alert == @calls_for_alert(found) }
-  claim if succeeds { (result is none) == (@count - @length < @warm_up) }
-  claim if succeeds and result is some(found) {
-    found.start == @count - @length and has_fair_precedent(found, @length, @history)
-  }
-
-  claim if succeeds and result is some(found) { is_true_to(found, @past.stream, @length) }
-  claim if succeeds and result is some(found) { @has_right_precedent(found) }
-  claim every found: Match {
-    if (old self).has_right_precedent(found) { @has_right_precedent(found) }
   }
 
   claim if succeeds {
@@ -272,7 +247,7 @@ export fn Profile.add(edit self, reading: F64) -> Match? fails NotFinite {
     )
   }
 
-  // A fault never becomes normal by itself while there's anything else to compare with.
+  // Rule 10: a fault never becomes normal by itself while there's anything else to compare with.
   claim if succeeds {
     every incident in @raised.listed {
       incident.is_accepted == any before in old @raised.listed {
@@ -282,13 +257,12 @@ export fn Profile.add(edit self, reading: F64) -> Match? fails NotFinite {
     }
   }
 
-  claim @past.estimate_has_held == (old @past.estimate_has_held and (fails or @search.is_sound()))
-  claim if succeeds {
-    @has_kept(if result is some(found) { [found] } else { [] }, old self)
-  }
+  // Rule 11: it's an alert exactly if it starts an incident, or is the first alarm at this level.
+  claim if succeeds and result is some(found) { found.is_alert == @calls_for_alert(found) }
 
   if not reading.is_finite() { fail NotFinite { position: @count } }
 
+  // If the new stretch would have no candidate, the change has filled the history, and is normal.
   @aside.advance(@raised)
   if @aside.leaves_no_candidate() {
     @raised.accept_all()
@@ -303,6 +277,7 @@ export fn Profile.add(edit self, reading: F64) -> Match? fails NotFinite {
   if @count - @length >= @warm_up {
     nearest = @search.nearest()
     found = judged(match_with(nearest, @search, @count), @alarm_level, @has_alarmed, @raised)
+    prove is_true_to(found, @past.stream + [reading], @length)
     if found.incident is not none { @has_alarmed = true }
     @raised.record(found)
     @scored.push(found)
@@ -311,35 +286,16 @@ export fn Profile.add(edit self, reading: F64) -> Match? fails NotFinite {
   }
 
   spec now = @past.after(reading, @alarm_level, @search, @raised.listed)
-  proof precedents_stay_right(@past, now, @length, @history)
+  proof matches_stay_right(@past, now, @length, @history)
   @past = proof_only(now)
   answer
-}
-
-// The newest stretch's match with a candidate, once `count` readings have been added.
-fn match_with(nearest: Candidate, search: Search, count: Size) -> Match {
-  require 0 <= nearest.index < search.earlier_count()
-
-  Match {
-    start: count - search.length(),
-    precedent: count - search.readings().size + nearest.index,
-    score: nearest.distance * F64(search.length()).sqrt(),
-    is_flat: search.is_newest_flat(),
-  }
-}
-
-// Gives a new match its incident and its alert, if it's alarming.
-fn judged(found: Match, level: F64?, has_alarmed: Bool, raised: Incidents) -> Match {
-  if not (level is some(limit) and found.score > limit) { return found }
-
-  incident = raised.start_for_next()
-  Match { ..found, incident, is_alert: incident == found.start or not has_alarmed }
 }
 
 // Adds each reading in turn, and returns the matches. If any isn't finite, none is added.
 export fn Profile.add_all(edit self, readings: [F64]) -> List<Match> fails NotFinite {
   spec first_start = max(old @warm_up, old @count - old @length + 1)
 
+  // Rule 5: a batch with a reading that isn't finite is refused, and changes nothing.
   claim fails == readings.any(reading => not reading.is_finite())
   claim if fails {
     fails NotFinite { position }
@@ -347,33 +303,39 @@ export fn Profile.add_all(edit self, readings: [F64]) -> List<Match> fails NotFi
   }
 
   claim if fails { identical(self, old self) } else { @count == old @count + readings.size }
+
+  // The settings stay as they are, and the past gains just what happened.
   claim has_same_settings(self, old self)
   claim if succeeds { identical(@past.stream, old @past.stream + readings) }
   claim if succeeds {
     identical(@past.levels, old @past.levels + List.filled(readings.size, @alarm_level))
   }
 
+  // Rules 1 and 2: each match has the right precedent and score.
   claim if succeeds {
-    every found in result {
-      found.start >= @warm_up and has_fair_precedent(found, @length, @history)
-    }
-  }
-
-  // There's a match for each stretch that ends in the batch and starts after the warm-up, in order.
-  claim if succeeds { result.size == max(0, @count - @length + 1 - first_start) }
-  claim if succeeds {
-    every index, found in result { found.start == first_start + index }
-  }
-
-  claim if succeeds {
-    every found in result { is_true_to(found, @past.stream, @length) }
+    every found in result { has_fair_precedent(found, @length, @history) }
   }
 
   claim if succeeds {
     every found in result { @has_right_precedent(found) }
   }
 
+  claim if succeeds {
+    every found in result { is_true_to(found, @past.stream, @length) }
+  }
+
+  // Rules 3 and 4: each stretch that ends in the batch and starts after the warm-up gets a match,
+  // in order, which is kept.
+  claim if succeeds { result.size == max(0, @count - @length + 1 - first_start) }
+  claim if succeeds {
+    every index, found in result {
+      found.start == first_start + index and found.start >= @warm_up
+    }
+  }
+
   claim if succeeds { @has_kept(result, old self) }
+
+  // Rule 8: a match gives an incident exactly if it's alarming.
   claim if succeeds {
     every found in result {
       (found.incident is not none) == is_alarming(found, @alarm_level)
@@ -381,14 +343,15 @@ export fn Profile.add_all(edit self, readings: [F64]) -> List<Match> fails NotFi
   }
 
   claim if succeeds {
-    every found in result { found.is_alert == @calls_for_alert(found) }
-  }
-
-  claim if succeeds {
     identical(
       @raised.alarms,
       old @raised.alarms + result.filter(found => found.incident is not none),
     )
+  }
+
+  // Rule 11: it's an alert exactly if it starts an incident, or is the first alarm at this level.
+  claim if succeeds {
+    every found in result { found.is_alert == @calls_for_alert(found) }
   }
 
   if readings.find_where(reading => not reading.is_finite()) is some(index) {
@@ -432,6 +395,7 @@ export fn Profile.matches(self) -> List<Match> {
 // The incidents whose last reading is in the history, oldest first. Each keeps its start and its
 // peak even after those have left.
 export fn Profile.incidents(self) -> List<Incident> {
+  // Rules 8 and 9: each incident sums up its alarming stretches, and they never overlap.
   claim identical(result, @raised.listed)
   claim if @alarm_level is none { result.is_empty() }
   claim every incident in result { sums_up(incident, @raised.alarms, @length) }
@@ -448,6 +412,7 @@ export fn Profile.incidents(self) -> List<Incident> {
 // nothing aside, so its shapes can be precedents. It stays listed, and accepting it again is
 // harmless.
 export fn Profile.accept(edit self, start: Int) fails NoSuchIncident {
+  // Rule 10: just that incident is accepted.
   claim succeeds == any incident in old @raised.listed { incident.start == start }
   claim if fails { identical(self, old self) }
   claim identical(self, Profile { ..old self, raised: @raised, aside: @aside })
@@ -467,6 +432,7 @@ export fn Profile.accept(edit self, start: Int) fails NoSuchIncident {
 // it in the list. If nothing odd has happened, they're just the least ordinary, so look at the
 // scores.
 export fn Profile.oddest(self, count: Size) -> List<Match> {
+  // Rule 7: they don't overlap, and no odder one is passed over.
   claim ranking.is_short_list(result, @matches(), @length, count)
   claim ranking.passes_none_over(result, @matches(), @length, :highest_first)
   claim every found in result { @is_reportable(found) }
@@ -480,6 +446,7 @@ export fn Profile.oddest(self, count: Size) -> List<Match> {
 export fn Profile.most_repeated(self, count: Size) -> List<Match> {
   spec repeats = @matches().filter(found => not found.is_flat and found.score < F64(@length).sqrt())
 
+  // Rule 7: they're repeats that don't overlap, and no better one is passed over.
   claim ranking.is_short_list(result, repeats, @length, count)
   claim ranking.passes_none_over(result, repeats, @length, :lowest_first)
   claim every found in result { @is_reportable(found) and not found.is_flat }
@@ -501,4 +468,60 @@ export fn Profile.most_repeated(self, count: Size) -> List<Match> {
     :lowest_first,
     count,
   )
+}
+
+pub type BadSetting =
+  | length_too_short
+  | history_too_short
+  | warm_up_out_of_range
+  | alarm_level_out_of_range
+
+BadSetting is Shown {
+  fn text(self) -> Text {
+    match self {
+      :length_too_short => "length must be at least 2"
+      :history_too_short => "history must be at least twice the length"
+      :warm_up_out_of_range => "warm_up must be from length to history minus length"
+      :alarm_level_out_of_range =>
+        "alarm_level must be at least 0 and below twice the square root of the length"
+    }
+  }
+}
+
+// A reading was a NaN or an infinity. This is the position that it would have had.
+pub data NotFinite { position: Int }
+
+NotFinite is Shown {
+  fn text(self) -> Text { "the reading at position {@position} isn't finite" }
+}
+
+// No listed incident starts at this position.
+pub data NoSuchIncident { start: Int }
+
+NoSuchIncident is Shown {
+  fn text(self) -> Text { "no listed incident starts at position {@start}" }
+}
+
+fn check_level(level: F64, length: Int) fails BadSetting {
+  if not (0.0 <= level < 2.0 * F64(length).sqrt()) { fail :alarm_level_out_of_range }
+}
+
+// The newest stretch's match with a candidate, once `count` readings have been added.
+fn match_with(nearest: Candidate, search: Search, count: Size) -> Match {
+  require 0 <= nearest.index < search.earlier_count()
+
+  Match {
+    start: count - search.length(),
+    precedent: count - search.readings().size + nearest.index,
+    score: nearest.distance * F64(search.length()).sqrt(),
+    is_flat: search.is_newest_flat(),
+  }
+}
+
+// Gives a new match its incident and its alert, if it's alarming.
+fn judged(found: Match, level: F64?, has_alarmed: Bool, raised: Incidents) -> Match {
+  if not (level is some(limit) and found.score > limit) { return found }
+
+  incident = raised.start_for_next()
+  Match { ..found, incident, is_alert: incident == found.start or not has_alarmed }
 }

@@ -49,6 +49,20 @@ pub spec fn Profile.has_right_precedent(self, found: Match) -> Bool {
   @past.has_right_precedent(found, @length, @history)
 }
 
+// Whatever precedent or score was right before is still right.
+spec fn stays_right(before: Past, after: Past, length: Int, history: Int) -> Bool {
+  (every found: Match {
+    if before.has_right_precedent(found, length, history) {
+      after.has_right_precedent(found, length, history)
+    }
+  })
+    and every found: Match {
+      if length <= Size.max_items() and is_true_to(found, before.stream, length) {
+        is_true_to(found, after.stream, length)
+      }
+    }
+}
+
 spec fn Profile.first_scored(self) -> Int { max(@warm_up, @count - @history) }
 
 // The level that was in force when a match was scored.

@@ -2,7 +2,7 @@
 
 part of oddest
 
-proof fn precedents_stay_right(before: Past, after: Past, length: Int, history: Int) {
+proof fn matches_stay_right(before: Past, after: Past, length: Int, history: Int) {
   require before.incidents.size == before.stream.size, after.stream.size > 0
   require before.estimate_has_held or not after.estimate_has_held
 
@@ -11,7 +11,9 @@ proof fn precedents_stay_right(before: Past, after: Past, length: Int, history: 
   require identical(after.stream, before.stream + [reading])
   require every at, listed in before.incidents { identical(after.incidents.get(at), some(listed)) }
 
-  claim every found: Match {
+  claim stays_right(before, after, length, history)
+
+  prove every found: Match {
     if before.has_right_precedent(found, length, history) {
       after.has_right_precedent(found, length, history)
     }
