@@ -362,9 +362,8 @@ export fn Profile.add_all(edit self, readings: [F64]) -> List<Match> fails NotFi
   for reading in readings {
     invariant matches.size == max(0, @count - @length + 1 - first_start)
 
-    // The prover can find these two by itself, but only by a long search.
+    // The prover can find this by itself, but only by a long search.
     invariant every at, found in matches { found.start == first_start + at }
-    invariant every found in matches { @has_right_precedent(found) }
 
     if @add(reading) is some(found) { matches.push(found) }
   }
