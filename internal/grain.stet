@@ -52,7 +52,7 @@ pub fn Grain.slide(self, edit likeness: [F64], edit errors: [F64], from: Size) -
 }
 
 // Works out afresh each product that can't be trusted, in the block that starts at `from`.
-pub fn Grain.refresh(
+pub simd fn Grain.refresh(
   self,
   edit likeness: [F64],
   edit errors: [F64],
@@ -61,24 +61,45 @@ pub fn Grain.refresh(
 ) {
   require errors.size == likeness.size, from + likeness.size <= stretches.newest()
 
+  // Choosing here, and not for each pair, keeps the loop tight.
+  length = stretches.length
+  match self {
+    :coarse(slides) => {
+      fresh = coarse.fresh_error(length)
+      refresh_by(
+        edit likeness,
+        edit errors,
+        stretches,
+        from,
+        (_, error) => slides.is_trusted(error),
+        _ => fresh,
+      )
+    }
+    :fine(_) => refresh_by(
+      edit likeness,
+      edit errors,
+      stretches,
+      from,
+      fine.is_trusted,
+      value => fine.fresh_error(value, length),
+    )
+  }
+}
+
+inline fn refresh_by(
+  edit likeness: [F64],
+  edit errors: [F64],
+  stretches: Stretches,
+  from: Size,
+  is_trusted: fn(F64, F64) -> Bool,
+  fresh_error: fn(F64) -> F64,
+) {
+  require errors.size == likeness.size, from + likeness.size <= stretches.newest()
+
   for i in 0..likeness.size {
-    if @is_trusted(likeness[i], errors[i]) { continue }
+    if is_trusted(likeness[i], errors[i]) { continue }
     likeness[i] = direct_likeness(stretches.newest_shape, stretches.at(from + i))
-    errors[i] = @fresh_error(likeness[i], stretches.length)
-  }
-}
-
-inline fn Grain.is_trusted(self, likeness: F64, error: F64) -> Bool {
-  match self {
-    :coarse(slides) => slides.is_trusted(error)
-    :fine(_) => fine.is_trusted(likeness, error)
-  }
-}
-
-fn Grain.fresh_error(self, likeness: F64, length: Int) -> F64 {
-  match self {
-    :coarse(_) => coarse.fresh_error(length)
-    :fine(_) => fine.fresh_error(likeness, length)
+    errors[i] = fresh_error(likeness[i])
   }
 }
 
